@@ -1,0 +1,124 @@
+// One run, from the first spring to the trip.
+import ./jumper { Jumper, Lift }
+import ./ropes { Belly, Rope }
+import ./spot { Spot, hairs_per_unit }
+import ./tempo { Phase, reach, stride, ticks_per_beat }
+
+pub const mark_radius = 55 * hairs_per_unit
+
+// Where a landscape wants its strokes. After the opening, the circuit repeats for ever.
+pub data Route { opening: List<Spot>, circuit: List<Spot> } where circuit.size > 0
+
+pub fn Route.stop(self, beat: Int) -> Spot {
+  @opening.get(beat) else @circuit[(beat - @opening.size).floor_mod(@circuit.size)]
+}
+
+// `clearance` is how far up the jumper was as the rope passed.
+pub data Stroke { spot: Spot, clearance: Lift, is_on_mark: Bool }
+
+pub type Game {
+  route: Route,
+  // How many ropes have come down.
+  pub readonly beat: Int = 0,
+  pub readonly phase: Phase = tempo.cue,
+  pub readonly jumper: Jumper = Jumper(),
+  pub readonly spot: Spot,
+  pub readonly mark: Spot,
+  // The clearance of each rope that has passed during this jump, and will paint at its landing.
+  pub readonly carried: List<Lift> = [],
+  pub readonly strokes: List<Stroke> = [],
+  pub readonly is_over: Bool = false,
+}
+  // Every rope that has come down has one stroke, except for the one that ends the run.
+  claim @strokes.size + @carried.size == @beat - (if @is_over { 1 } else { 0 })
+  claim if @is_over or not @jumper.is_airborne() { @carried.is_empty() }
+  // A run only ends with a rope against the jumper's feet.
+  claim if @is_over { @phase == 0 }
+  claim if @is_over {
+    ropes.belly(ropes.coming_down(@beat - 1), @beat, @phase).touches(@jumper.height())
+  }
+  // reachable.stet shows that this is near enough.
+  claim if not @is_over and not @jumper.is_airborne() { @spot.distance_to(@mark) <= reach(@beat) }
+
+// A run begins on the cue, so that springing at once is perfectly timed.
+pub fn Game.new(take route: Route, start: Spot) -> Game {
+  claim result.strokes.is_empty() and not result.is_over
+
+  Game { spot: start, mark: start.toward(route.stop(0), reach(0)), route }
+}
+
+pub fn Game.belly(self, rope: Rope) -> Belly { ropes.belly(rope, @beat, @phase) }
+
+pub fn Game.press(edit self) {
+  claim identical(self, Game { ..old self, jumper: @jumper })
+
+  if not @is_over { @jumper.press() }
+}
+
+pub fn Game.release(edit self) {
+  claim identical(self, Game { ..old self, jumper: @jumper })
+
+  if not @is_over { @jumper.release() }
+}
+
+pub fn Game.tick(edit self, aim: Spot) {
+  claim if old @is_over { identical(self, old self) }
+
+  // No stroke is ever changed or lost, and a new one is only made where the jumper comes down.
+  claim @strokes.size >= old @strokes.size
+  claim every i, stroke in old @strokes { @strokes[i] == stroke }
+  claim every i in (old @strokes.size)..@strokes.size { @strokes[i].spot == @spot }
+  claim if @strokes.size > old @strokes.size { @is_over or not @jumper.is_airborne() }
+
+  // No rope goes through the jumper unnoticed. If the run goes on, the rope was beneath their feet.
+  claim if @phase == 0 and not @is_over {
+    @belly(ropes.coming_down(old @beat)).height < @jumper.height()
+  }
+
+  if @is_over { return }
+  @move_jumper(aim)
+  @turn_ropes()
+}
+
+fn Game.move_jumper(edit self, aim: Spot) {
+  require not @is_over
+
+  if @jumper.motion == :standing { return }
+  @jumper.tick()
+  @spot = @spot.toward(aim, stride(@beat))
+  if @jumper.is_airborne() { return }
+
+  slap(edit @strokes, edit @carried, @spot, is_within_ring(@spot, @mark))
+
+  // After a stray landing, the mark leads back toward the route as far as one jump can go.
+  @mark = @spot.toward(@route.stop(@beat), reach(@beat))
+}
+
+fn Game.turn_ropes(edit self) {
+  require not @is_over
+
+  if @phase + 1 < ticks_per_beat {
+    @phase += 1
+    return
+  }
+
+  @phase = 0
+  @beat += 1
+  if @jumper.height() > ropes.skim_height {
+    @carried.push(@jumper.lift)
+  } else {
+    // A fall is a landing too, so a rope that was cleared earlier in this jump still paints.
+    slap(edit @strokes, edit @carried, @spot, is_within_ring(@spot, @mark))
+    @is_over = true
+  }
+}
+
+fn slap(edit strokes: List<Stroke>, edit carried: List<Lift>, spot: Spot, is_on_mark: Bool) {
+  strokes.append(carried.map(clearance => Stroke { spot, clearance, is_on_mark }))
+  carried.clear()
+}
+
+fn is_within_ring(spot: Spot, mark: Spot) -> Bool {
+  (across, down) = (spot.x - mark.x, spot.y - mark.y)
+  across * across + down * down <= mark_radius * mark_radius
+}
