@@ -1,0 +1,39 @@
+import ../rules/tempo { Subject }
+
+table subject_of(motif: Motif) -> Subject {
+  :mountain(_)   => :mountain
+  :pine(_)       => :pine
+  :rooftop(_, _) => :rooftop
+  :birds         => :birds
+}
+
+test "each rope paints the subject of its tempo" (seed: Seed) {
+  land = Landscape(seed)
+  for beat in 0..200 {
+    expect subject_of(land.motif(beat)) == tempo.subject_at(beat)
+  }
+}
+
+// Otherwise the game would move a mark nearer, and a pine could be left in the air.
+fn expect_stops_within_reach(seed: Seed) {
+  land = Landscape(seed)
+  route = land.route()
+  expect land.new_game().mark == route.stop(0)
+  for beat in 1..500 {
+    expect route.stop(beat - 1).distance_to(route.stop(beat)) <= tempo.reach(beat)
+  }
+}
+
+test "someone who lands on every mark paints the picture as it was planned" (seed: Seed) {
+  expect_stops_within_reach(seed)
+}
+
+test "that holds for the seeds whose groves are furthest apart" {
+  expect_stops_within_reach(each(18_535, 42_179, 54_033, 62_104, 94_749))
+}
+
+test "a seed always gives the same landscape, and the next seed gives another" {
+  seed = each(1..20)
+  expect Landscape(seed) == Landscape(seed)
+  expect Landscape(seed).route() != Landscape(seed + 1).route()
+}
