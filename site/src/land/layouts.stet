@@ -43,13 +43,13 @@ const lake = Layout {
   name: "Lake",
   roundness: 0.35,
   mountains: [
-    massif(780.0, 500.0, 1250.0, 720.0, 0.9),
-    massif(1360.0, 640.0, 900.0, 400.0, 0.55),
-    massif(1860.0, 610.0, 1050.0, 270.0, 0.15),
-    massif(2080.0, 820.0, 660.0, 130.0, 0.4),
+    massif(780.0, 500.0, 1550.0, 740.0, 0.9),
+    massif(1360.0, 640.0, 1150.0, 440.0, 0.55),
+    massif(1860.0, 610.0, 1250.0, 320.0, 0.15),
+    massif(2080.0, 820.0, 760.0, 170.0, 0.4),
     massif(1560.0, 900.0, 760.0, 170.0, 0.62),
     massif(1020.0, 975.0, 700.0, 200.0, 0.7),
-    massif(500.0, 830.0, 860.0, 250.0, 0.4),
+    massif(500.0, 830.0, 1050.0, 300.0, 0.4),
     massif(560.0, 1220.0, 1100.0, 190.0, 1.0),
   ],
   groves: [
@@ -66,10 +66,10 @@ const gorge = Layout {
   name: "Gorge",
   roundness: 0.1,
   mountains: [
-    massif(620.0, 500.0, 1150.0, 800.0, 0.9),
-    massif(1220.0, 620.0, 1000.0, 320.0, 0.15),
-    massif(1810.0, 560.0, 1000.0, 560.0, 0.65),
-    massif(2080.0, 830.0, 700.0, 220.0, 0.35),
+    massif(620.0, 500.0, 1400.0, 800.0, 0.9),
+    massif(1220.0, 620.0, 1250.0, 360.0, 0.15),
+    massif(1810.0, 560.0, 1250.0, 580.0, 0.65),
+    massif(2080.0, 830.0, 800.0, 260.0, 0.35),
     massif(1530.0, 960.0, 700.0, 180.0, 0.58),
     massif(1000.0, 900.0, 800.0, 190.0, 0.65),
     massif(1440.0, 1280.0, 480.0, 90.0, 0.85),
@@ -89,13 +89,13 @@ const river = Layout {
   name: "River",
   roundness: 0.9,
   mountains: [
-    massif(1420.0, 490.0, 1050.0, 760.0, 0.9),
-    massif(880.0, 640.0, 760.0, 440.0, 0.5),
-    massif(400.0, 670.0, 820.0, 260.0, 0.15),
+    massif(1420.0, 490.0, 1350.0, 760.0, 0.9),
+    massif(880.0, 640.0, 1000.0, 470.0, 0.5),
+    massif(400.0, 670.0, 950.0, 300.0, 0.15),
     massif(960.0, 930.0, 680.0, 170.0, 0.6),
     massif(1480.0, 970.0, 680.0, 190.0, 0.7),
-    massif(2010.0, 560.0, 800.0, 380.0, 0.2),
-    massif(2070.0, 800.0, 680.0, 300.0, 0.45),
+    massif(2010.0, 560.0, 950.0, 400.0, 0.2),
+    massif(2070.0, 800.0, 800.0, 330.0, 0.45),
     massif(1880.0, 1230.0, 1050.0, 190.0, 1.0),
   ],
   groves: [

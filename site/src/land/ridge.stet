@@ -18,14 +18,15 @@ pub data Ridge {
 }
 
 pub fn Ridge.new(width: F64, height: F64, nearness: F64, roundness: F64, edit dice: Dice) -> Ridge {
-  peak = dice.wobble(0.12)
+  // A low hill can be lopsided, but a tall peak would look as if it were toppling.
+  peak = dice.wobble(if height < 350.0 { 0.38 } else { 0.15 })
   side = dice.side()
-  var summits: List<Summit> = [Summit { at: peak, rise: 1.0, breadth: dice.between(0.36, 0.44) }]
+  var summits: List<Summit> = [Summit { at: peak, rise: 1.0, breadth: dice.between(0.36, 0.46) }]
   for (offset, rise) in [(0.27, 0.76), (-0.34, 0.58), (0.53, 0.42), (-0.6, 0.28)] {
     summits.push(Summit {
-      at: peak + side * offset + dice.wobble(0.05),
-      rise: rise + dice.wobble(0.08),
-      breadth: dice.between(0.22, 0.32),
+      at: mix(peak, (side * offset).sign(), offset.abs()) + dice.wobble(0.05),
+      rise: rise + dice.wobble(0.15),
+      breadth: dice.between(0.24, 0.36),
     })
   }
 

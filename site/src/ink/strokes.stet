@@ -1,0 +1,32 @@
+// Turns the strokes of a run into ink.
+import ../chance { Dice }
+import ../land/landscape { Landscape }
+import ../point { Point, ease }
+import ../rules/game { Stroke }
+import ../rules/jumper { Lift }
+import ./brush { Brush, Dab }
+import ./mountain
+
+const least_for_full = 720
+const least_for_thin = 450
+
+pub type Finish = full | thin | dry
+
+pub fn finish(clearance: Lift) -> Finish {
+  if clearance >= least_for_full {
+    :full
+  } else if clearance >= least_for_thin {
+    :thin
+  } else {
+    :dry
+  }
+}
+
+// The ink of one stroke, in the order that it reaches the paper.
+pub fn dabs(land: Landscape, beat: Int, stroke: Stroke) -> List<Dab> {
+  load = ease(F64(stroke.clearance), 250.0, F64(least_for_full))
+  var loaded = Brush { dice: Dice(land.seed, beat + 1), load }
+  if land.motif(beat) is :mountain(shape) { mountain.paint(edit loaded, shape) }
+
+  loaded.dabs.map(dab => dab.moved_by(Point.from_spot(stroke.spot)))
+}

@@ -1,0 +1,41 @@
+import ../land/landscape { Seed }
+import ../rules/spot { Spot }
+
+fn stroke_with(clearance: Lift) -> Stroke {
+  Stroke { spot: Spot { x: 1_200_000, y: 700_000 }, clearance, is_on_mark: true }
+}
+
+// The shoelace formula.
+fn area_of(shape: [Point]) -> F64 {
+  var twice = 0.0
+  for i, corner in shape {
+    next = shape[(i + 1) % shape.size]
+    twice += corner.x * next.y - next.x * corner.y
+  }
+
+  twice.abs() / 2.0
+}
+
+fn ink_in(seed: Seed, beat: Int, clearance: Lift) -> F64 {
+  dabs(Landscape(seed), beat, stroke_with(clearance)).sum(dab => dab.tone * dab.shapes.sum(area_of))
+}
+
+expect [60, 449, 450, 719, 720, 1000].map(it => finish(it))
+  == [:dry, :dry, :thin, :thin, :full, :full]
+
+test "better timing leaves more ink, and the worst still leaves some" {
+  (seed, beat) = (each(1, 2, 3), each(0, 7))
+  (dry, thin, full) = (ink_in(seed, beat, 60), ink_in(seed, beat, 520), ink_in(seed, beat, 900))
+  expect full * 0.1 < dry < full * 0.7 and dry < thin < full
+}
+
+test "a stroke goes where the jumper landed" {
+  beat = each(0, 7)
+  here = dabs(Landscape(1), beat, stroke_with(900))
+  there =
+    dabs(Landscape(1), beat, Stroke { ..stroke_with(900), spot: Spot { x: 900_000, y: 750_000 } })
+  expect here.size == there.size and here.size > 0
+  for i, dab in here {
+    expect (there[i].shapes[0][0] - dab.shapes[0][0] - Point(-300.0, 50.0)).length() < 0.001
+  }
+}

@@ -1,0 +1,37 @@
+// Small helpers for drawing on a canvas.
+import browser
+import math { tau }
+import ../point { Point }
+
+pub type Pen = CanvasRenderingContext2D
+
+pub const paper = "#f8f5ed"
+pub const ink = "#14161b"
+pub const vermilion = "#c7382a"
+
+pub fn ink_at(tone: F64) -> Text { "rgb(20 22 27 / {tone.to_fixed(3)})" }
+
+pub fn of(canvas: HTMLCanvasElement) -> Pen {
+  canvas.get_context("2d") else panic("this browser can't draw on a canvas")
+}
+
+// A pen for a new canvas that isn't on the page.
+pub fn offscreen(width: F64, height: F64) -> Pen {
+  canvas = document.create_element("canvas")
+  canvas.width = width.round()
+  canvas.height = height.round()
+  of(canvas)
+}
+
+pub fn trace_path(pen: Pen, points: [Point]) {
+  for i, place in points {
+    if i == 0 { pen.move_to(place.x, place.y) } else { pen.line_to(place.x, place.y) }
+  }
+}
+
+pub fn fill_oval(pen: Pen, middle: Point, across: F64, down: F64, color: Str) {
+  pen.fill_style = color
+  pen.begin_path()
+  pen.ellipse(middle.x, middle.y, across, down, 0, 0, tau)
+  pen.fill()
+}
