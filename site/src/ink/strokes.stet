@@ -5,7 +5,10 @@ import ../point { Point, ease }
 import ../rules/game { Stroke }
 import ../rules/jumper { Lift }
 import ./brush { Brush, Dab }
+import ./birds
 import ./mountain
+import ./pine
+import ./rooftop
 
 const least_for_full = 720
 const least_for_thin = 450
@@ -26,7 +29,12 @@ pub fn finish(clearance: Lift) -> Finish {
 pub fn dabs(land: Landscape, beat: Int, stroke: Stroke) -> List<Dab> {
   load = ease(F64(stroke.clearance), 250.0, F64(least_for_full))
   var loaded = Brush { dice: Dice(land.seed, beat + 1), load }
-  if land.motif(beat) is :mountain(shape) { mountain.paint(edit loaded, shape) }
+  match land.motif(beat) {
+    :mountain(shape) => mountain.paint(edit loaded, shape)
+    :pine(height) => pine.paint(edit loaded, height)
+    :rooftop(building, size) => rooftop.paint(edit loaded, building, size)
+    :birds => birds.paint(edit loaded)
+  }
 
   loaded.dabs.map(dab => dab.moved_by(Point.from_spot(stroke.spot)))
 }

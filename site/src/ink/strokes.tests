@@ -24,13 +24,13 @@ expect [60, 449, 450, 719, 720, 1000].map(it => finish(it))
   == [:dry, :dry, :thin, :thin, :full, :full]
 
 test "better timing leaves more ink, and the worst still leaves some" {
-  (seed, beat) = (each(1, 2, 3), each(0, 7))
+  (seed, beat) = (each(1, 2, 3), each(0, 7, 8, 20, 21, 31, 32, 500))
   (dry, thin, full) = (ink_in(seed, beat, 60), ink_in(seed, beat, 520), ink_in(seed, beat, 900))
   expect full * 0.1 < dry < full * 0.7 and dry < thin < full
 }
 
 test "a stroke goes where the jumper landed" {
-  beat = each(0, 7)
+  beat = each(0, 8, 21, 31, 32)
   here = dabs(Landscape(1), beat, stroke_with(900))
   there =
     dabs(Landscape(1), beat, Stroke { ..stroke_with(900), spot: Spot { x: 900_000, y: 750_000 } })
