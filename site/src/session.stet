@@ -1,0 +1,88 @@
+// A run as a person plays it: by the clock, with an aim, and with pauses.
+import ./ink/strokes
+import ./land/landscape { Landscape, Seed }
+import ./point { Point, units }
+import ./rules/game { Game, mark_radius }
+import ./rules/spot { Spot }
+import ./rules/tempo { ticks_per_beat }
+
+// If the page stalls, the ropes wait for it, so that nobody is caught by one that they never saw
+// coming.
+pub const longest_step_ms = 100.0
+
+// An aim this near the mark is drawn to its middle.
+const pull_of_mark = units(mark_radius) * 1.4
+
+// From this phase on, even a tap stays up until the rope has passed.
+const first_phase_to_clear = 600
+
+pub type Stage = waiting | jumping | paused | tripped
+
+pub type Session {
+  pub readonly land: Landscape,
+  pub readonly run: Game,
+  pub readonly stage: Stage = :waiting,
+  // Where the jumper last stood.
+  pub readonly foothold: Spot,
+  pub readonly ms_since_trip: F64 = 0.0,
+  // This is none until a pointer is used, so that someone with only a keyboard is aimed for.
+  pointed_at: Point? = none,
+  spare_ms: F64 = 0.0,
+}
+
+pub fn Session.new(seed: Seed) -> Session {
+  land = Landscape(seed)
+  run = land.new_game()
+  Session { foothold: run.spot, land, run }
+}
+
+pub fn Session.point_at(edit self, place: Point) { @pointed_at = place }
+
+pub fn Session.aim(self) -> Spot {
+  place = @pointed_at else return @run.mark
+  is_near = (place - Point.from_spot(@run.mark)).length() <= pull_of_mark
+  if is_near { @run.mark } else { place.nearest_spot() }
+}
+
+pub fn Session.press(edit self) {
+  if @stage == :tripped { return }
+
+  // The press that ends a pause is only a spring if the jumper needs one.
+  if @stage != :paused or @run.phase >= first_phase_to_clear { @run.press() }
+  @stage = :jumping
+}
+
+// A jumper who is paused while floating goes on floating, on the press that ends the pause.
+pub fn Session.release(edit self) {
+  if @stage == :jumping { @run.release() }
+}
+
+pub fn Session.pause(edit self) {
+  if @stage == :jumping { @stage = :paused }
+}
+
+pub fn Session.advance(edit self, elapsed_ms: F64) {
+  ms = elapsed_ms.clamp(0.0, longest_step_ms)
+  if @stage == :tripped { @ms_since_trip += ms }
+  if @stage != :jumping { return }
+
+  @spare_ms += ms
+  while @spare_ms >= @tick_ms() and not @run.is_over {
+    @spare_ms -= @tick_ms()
+    @run.tick(@aim())
+    if not @run.jumper.is_airborne() { @foothold = @run.spot }
+  }
+
+  if @run.is_over { @stage = :tripped }
+}
+
+pub fn Session.beat_ms(self) -> F64 { F64(tempo.beat_ms(@run.beat)) }
+
+fn Session.tick_ms(self) -> F64 { @beat_ms() / F64(ticks_per_beat) }
+
+// How many of the latest strokes in a row were both full and on the mark.
+pub fn Session.streak(self) -> Int {
+  flawed =
+    @run.strokes.find_last_where(it => not it.is_on_mark or strokes.finish(it.clearance) != :full)
+  @run.strokes.size - 1 - (flawed else -1)
+}
