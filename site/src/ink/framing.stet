@@ -3,4 +3,4 @@ import ../area { Area }
 import ../point { Point }
 
 // The paper goes on past the jumper's field, so that a stroke made at the edge has room.
-pub const whole_paper = Area { from: Point(-420.0, -300.0), to: Point(2820.0, 1700.0) }
+pub const whole_paper = Area { from: Point(-860.0, -580.0), to: Point(3260.0, 1830.0) }

@@ -5,7 +5,7 @@ import ./tempo { Phase, ticks_per_beat }
 // These are in hairs. At the bottom of its turn a rope skims the paper, at the height of an ankle.
 pub const skim_height = 7000
 pub const top_height = 227_000
-pub const widest_swing = 90_000
+pub const widest_swing = 62_000
 
 pub type Rope = first | second
 

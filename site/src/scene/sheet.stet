@@ -6,9 +6,10 @@ import ../ink/framing { whole_paper }
 import ../ink/strokes
 import ../land/landscape { Landscape }
 import ../rules/game { Stroke }
-import ./pen { Pen, ink_at, trace_path }
+import ./drawing { Pen, ink_at, trace_path }
 
-pub const pixels_per_unit = 1.25
+// This keeps the canvas under the 16 million pixels that some phones allow.
+pub const pixels_per_unit = 1.2
 
 // A stroke takes about this long to soak in.
 const soak_ms = 260.0
@@ -22,7 +23,7 @@ pub type Sheet {
 
 pub fn Sheet.new() -> Sheet {
   size = whole_paper.size() * pixels_per_unit
-  surface = pen.offscreen(size.x, size.y)
+  surface = drawing.offscreen(size.x, size.y)
   surface.scale(pixels_per_unit, pixels_per_unit)
   surface.translate(-whole_paper.from.x, -whole_paper.from.y)
   var sheet = Sheet { surface }
@@ -74,8 +75,8 @@ fn lay(surface: Pen, dab: Dab) {
 // The fibers are faint, but they show that the ground is moving where nothing has been painted yet.
 fn rice_paper(surface: Pen) -> CanvasPattern {
   size = 400.0
-  tile = pen.offscreen(size, size)
-  tile.fill_style = pen.paper
+  tile = drawing.offscreen(size, size)
+  tile.fill_style = drawing.paper
   tile.fill_rect(0, 0, size, size)
   var dice = Dice(1, 0)
   for _ in 0..420 {

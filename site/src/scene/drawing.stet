@@ -11,7 +11,7 @@ pub const vermilion = "#c7382a"
 
 pub fn ink_at(tone: F64) -> Text { "rgb(20 22 27 / {tone.to_fixed(3)})" }
 
-pub fn of(canvas: HTMLCanvasElement) -> Pen {
+pub fn pen_for(canvas: HTMLCanvasElement) -> Pen {
   canvas.get_context("2d") else panic("this browser can't draw on a canvas")
 }
 
@@ -20,7 +20,7 @@ pub fn offscreen(width: F64, height: F64) -> Pen {
   canvas = document.create_element("canvas")
   canvas.width = width.round()
   canvas.height = height.round()
-  of(canvas)
+  pen_for(canvas)
 }
 
 pub fn trace_path(pen: Pen, points: [Point]) {
@@ -34,4 +34,21 @@ pub fn fill_oval(pen: Pen, middle: Point, across: F64, down: F64, color: Str) {
   pen.begin_path()
   pen.ellipse(middle.x, middle.y, across, down, 0, 0, tau)
   pen.fill()
+}
+
+pub fn fill_shape(pen: Pen, corners: [Point], color: Str) {
+  pen.fill_style = color
+  pen.begin_path()
+  trace_path(pen, corners)
+  pen.fill()
+}
+
+pub fn stroke_path(pen: Pen, points: [Point], width: F64, color: Str) {
+  pen.stroke_style = color
+  pen.line_width = width
+  pen.line_cap = :round
+  pen.line_join = :round
+  pen.begin_path()
+  trace_path(pen, points)
+  pen.stroke()
 }

@@ -1,0 +1,61 @@
+// The shapes that the jumper makes, seen from the front, with the soles at the origin.
+import ../point { Point, ease }
+import ../rules/tempo { cue }
+import ../session { Session }
+
+pub data Limb { joint: Point, tip: Point }
+pub data Pose { hip: Point, neck: Point, arms: (Limb, Limb), legs: (Limb, Limb) }
+
+pub fn Pose.head(self) -> Point { @neck + (@neck - @hip) * 0.42 }
+
+pub fn Pose.toward(self, goal: Pose, share: F64) -> Pose {
+  Pose {
+    hip: @hip.toward(goal.hip, share),
+    neck: @neck.toward(goal.neck, share),
+    arms: (@arms.0.toward(goal.arms.0, share), @arms.1.toward(goal.arms.1, share)),
+    legs: (@legs.0.toward(goal.legs.0, share), @legs.1.toward(goal.legs.1, share)),
+  }
+}
+
+fn Limb.toward(self, goal: Limb, share: F64) -> Limb {
+  Limb { joint: @joint.toward(goal.joint, share), tip: @tip.toward(goal.tip, share) }
+}
+
+fn limb(joint_x: F64, joint_y: F64, tip_x: F64, tip_y: F64) -> Limb {
+  Limb { joint: Point(joint_x, joint_y), tip: Point(tip_x, tip_y) }
+}
+
+// A left limb that mirrors the right one.
+fn both(joint_x: F64, joint_y: F64, tip_x: F64, tip_y: F64) -> (Limb, Limb) {
+  (limb(-joint_x, joint_y, -tip_x, tip_y), limb(joint_x, joint_y, tip_x, tip_y))
+}
+
+const upright = Pose {
+  hip: Point(0.0, -46.0),
+  neck: Point(0.0, -76.0),
+  arms: both(15.0, -58.0, 19.0, -42.0),
+  legs: both(7.0, -24.0, 7.0, -3.0),
+}
+
+const crouch = Pose {
+  hip: Point(0.0, -33.0),
+  neck: Point(0.0, -61.0),
+  arms: both(21.0, -49.0, 32.0, -36.0),
+  legs: both(17.0, -21.0, 8.0, -3.0),
+}
+
+const tuck = Pose {
+  ..upright,
+  arms: both(22.0, -74.0, 36.0, -86.0),
+  legs: both(19.0, -38.0, 6.0, -19.0),
+}
+
+pub fn of(play: Session) -> Pose {
+  body = play.run.jumper
+  if body.is_airborne() {
+    return upright.toward(tuck, ease(F64(body.lift), 150.0, 800.0))
+  }
+
+  // The knees bend as the cue comes, which helps with the timing.
+  upright.toward(crouch, ease(F64(play.run.phase), 450.0, F64(cue)))
+}

@@ -1,0 +1,124 @@
+// Draws one frame: the paper, what's marked on it for the moment, and the people and ropes above.
+import browser
+import math { tau }
+import ../ink/framing { whole_paper }
+import ../point { Point, ease, mix, spread, units }
+import ../rules/game { mark_radius }
+import ../rules/ropes { Rope }
+import ../rules/tempo { cue }
+import ../session { Session }
+import ./camera { Camera }
+import ./figures
+import ./drawing { Pen, fill_oval, fill_shape, ink_at, stroke_path, vermilion }
+import ./poses
+import ./sheet { Sheet, pixels_per_unit }
+import ./turners { Turners }
+
+const strip_height = 2
+
+// The things on the screen that trail after the game, and have no say in it.
+pub type Stage { pub readonly eye: Camera, pair: Turners }
+
+pub fn Stage.new(play: Session, screen: Point) -> Stage {
+  Stage {
+    eye: camera.following(play, screen),
+    pair: Turners { middle: Point.from_spot(play.run.spot) },
+  }
+}
+
+pub fn Stage.advance(edit self, play: Session, screen: Point, ms: F64) {
+  @eye = @eye.toward(camera.following(play, screen), 1.0 - (-ms / (play.beat_ms() * 0.22)).exp())
+  @pair.keep_up(play.run, ms)
+}
+
+pub fn Stage.draw(self, pen: Pen, play: Session, paper: Sheet, screen: Point) {
+  draw_paper(pen, @eye, paper, screen)
+  if play.stage != :tripped { draw_guides(pen, @eye, play) }
+  @draw_shadows(pen, play)
+
+  are_ropes_in_front = play.run.belly(:first).swing >= 0
+  if are_ropes_in_front { @draw_jumper(pen, play) }
+  for rope in Rope.all { @draw_rope(pen, play, rope) }
+  for side in [-1.0, 1.0] { figures.draw_turner(pen, @eye, @pair, play.run, side) }
+  if not are_ropes_in_front { @draw_jumper(pen, play) }
+}
+
+// A 2D canvas has no perspective, so the paper is drawn in thin strips, each at its own scale.
+fn draw_paper(pen: Pen, eye: Camera, paper: Sheet, screen: Point) {
+  pen.fill_style = drawing.paper
+  pen.fill_rect(0, 0, screen.x, screen.y)
+  canvas = paper.canvas()
+  for top in 0..screen.y.to_int_clamped(0, 10_000) by strip_height {
+    far = eye.place_at(Point(0.0, F64(top))).y
+    near = eye.place_at(Point(0.0, F64(top + strip_height))).y
+    if far < whole_paper.from.y or near > whole_paper.to.y { continue }
+
+    edge = Point(whole_paper.from.x, (far + near) / 2.0)
+    (left, width) = (eye.project(edge).x, whole_paper.size().x * eye.scale_at(edge))
+    (row, rows) = ((far - whole_paper.from.y) * pixels_per_unit, (near - far) * pixels_per_unit)
+    pen.draw_image(canvas, 0, row, canvas.width, rows, left, top, width, strip_height)
+  }
+}
+
+fn ring(eye: Camera, middle: Point, radius: F64) -> List<Point> {
+  spread(41).map(share => eye.project(middle + Point.at_angle(share * tau) * radius))
+}
+
+fn draw_guides(pen: Pen, eye: Camera, play: Session) {
+  (feet, mark, aim) =
+    (Point.from_spot(play.run.spot), Point.from_spot(play.run.mark), Point.from_spot(play.aim()))
+  color = if aim == mark { vermilion } else { "#6f6b66" }
+
+  // The pale middle lets the mark show on dark ink too.
+  outline = ring(eye, mark, units(mark_radius))
+  fill_shape(pen, outline, "rgb(255 253 247 / 0.6)")
+  pen.set_line_dash([7, 8])
+  stroke_path(pen, outline, 2.0, color)
+  pen.set_line_dash([0, 11])
+  stroke_path(pen, [eye.project(aim), eye.project(feet)], 3.0, "rgb(199 56 42 / 0.45)")
+  pen.set_line_dash(List<Int>())
+  fill_shape(pen, ring(eye, aim, 7.0), vermilion)
+
+  // A ring closes on the jumper's feet, and turns red when it's time to spring.
+  if play.run.jumper.is_airborne() { return }
+  nearness = min(F64(play.run.phase) / F64(cue), 1.0)
+  closing = ring(eye, feet, mix(230.0, 30.0, nearness))
+  if nearness < 1.0 {
+    stroke_path(pen, closing, 2.0, ink_at(0.4 * ease(nearness, 0.3, 0.9)))
+  } else {
+    stroke_path(pen, closing, 4.0, vermilion)
+  }
+}
+
+fn Stage.draw_shadows(self, pen: Pen, play: Session) {
+  for rope in Rope.all {
+    nearness = 1.0 - ease(units(play.run.belly(rope).height), 0.0, 200.0)
+    shadow = @pair.rope_curve(play.run, rope).map(it => @eye.project(it.place))
+    stroke_path(pen, shadow, mix(12.0, 4.0, nearness) * @eye.zoom, ink_at(0.12 * nearness))
+  }
+
+  feet = Point.from_spot(play.run.spot)
+  size = (24.0 - units(play.run.jumper.height()) / 8.0) * @eye.scale_at(feet)
+  fill_oval(pen, @eye.project(feet), size, size * 0.3, ink_at(0.2))
+}
+
+fn Stage.draw_rope(self, pen: Pen, play: Session, rope: Rope) {
+  path = @pair.rope_curve(play.run, rope).map(it => @eye.project(it.place, height: it.height))
+  width = 4.5 * @eye.scale_at(@pair.middle)
+
+  // The pale edge keeps a black rope in sight over a black mountain.
+  stroke_path(pen, path, width + 3.0, "rgb(248 245 237 / 0.75)")
+  stroke_path(pen, path, width, drawing.ink)
+}
+
+fn Stage.draw_jumper(self, pen: Pen, play: Session) {
+  place = Point.from_spot(play.run.spot)
+  soles = @eye.project(place, height: units(play.run.jumper.height()))
+  scale = @eye.scale_at(place)
+  updraft = if play.run.jumper.motion == :falling { F64(play.run.jumper.lift) / 30.0 } else { 0.0 }
+  breeze = Point(14.0, 20.0 - updraft) + (@pair.middle - place) * 0.4
+  pen.save()
+  pen.transform(scale, 0, 0, scale, soles.x, soles.y)
+  figures.draw_jumper(pen, poses.of(play), breeze * (32.0 / max(breeze.length(), 20.0)))
+  pen.restore()
+}
