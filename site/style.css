@@ -33,3 +33,58 @@ main {
   touch-action: none;
   -webkit-tap-highlight-color: transparent;
 }
+
+/* Over the game */
+
+.hud {
+  position: absolute;
+  inset: 0 0 auto;
+  display: flex;
+  justify-content: space-between;
+  align-items: baseline;
+  padding: 1rem clamp(1rem, 3vw, 2rem) 2.5rem;
+  background: linear-gradient(rgb(248 245 237 / 0.92) 45%, transparent);
+  white-space: nowrap;
+  pointer-events: none;
+}
+
+.hud p { margin: 0 }
+.count b { font-size: 2.5rem; font-weight: 400; line-height: 1 }
+.verdict { position: absolute; font-style: italic; animation: appear 0.25s }
+.verdict b { color: var(--vermilion) }
+
+.subjects {
+  display: flex;
+  gap: clamp(0.5rem, 2vw, 1.5rem);
+  margin: 0;
+  padding: 0;
+  color: var(--faded-ink);
+  font-size: clamp(0.8rem, 2.5vw, 1.05rem);
+  list-style: none;
+}
+
+.subjects li { margin: 0 }
+
+.subjects [aria-current="true"] {
+  border-bottom: 2px solid var(--vermilion);
+  color: var(--ink);
+}
+
+.hint {
+  position: absolute;
+  inset: auto 3.5rem 1.2rem;
+  width: fit-content;
+  margin: 0 auto;
+  padding: 0.5rem 1.2rem;
+  border-radius: var(--radius);
+  background: var(--ink);
+  color: var(--paper);
+  text-align: center;
+  pointer-events: none;
+}
+
+.hint:empty { display: none }
+
+@keyframes appear {
+  from { opacity: 0 }
+}

@@ -1,13 +1,42 @@
-import browser
+import ./hud { Hud }
 import ./play
 
+import browser
+
+fn key_down(event: KeyEvent) {
+  match event.key {
+    " " => {
+      event.prevent_default()
+      if not event.repeat { play.press(:space, event.time_stamp) }
+    }
+    "Escape" => play.pause()
+    else => {}
+  }
+}
+
+fn pointer_down(event: PointerEvent) {
+  if event.button != 0 { return }
+  play.point(event)
+  play.press(:pointer(event.id), event.time_stamp)
+}
+
 view Page() {
-  <main>
+  <main
+    class="light"
+    on.keydown={key_down(event)}
+    on.keyup={if event.key == " " { play.release(:space, event.time_stamp) }}
+  >
     <canvas
       class="stage"
       role="img"
       aria-label="A jumper between two ropes"
       on.mount={await play.animate(element)}
+      on.pointerdown={pointer_down(event)}
+      on.pointermove={play.point(event)}
+      on.pointerup={play.release(:pointer(event.id), event.time_stamp)}
+      on.pointercancel={play.pause()}
+      on.contextmenu={event.prevent_default()}
     ></canvas>
+    <Hud/>
   </main>
 }

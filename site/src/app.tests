@@ -1,5 +1,90 @@
-import test_tabs { open_tab, role }
+// In these tests the first rope passes at 378 ms, a tap lands at 604 ms, the next cue is at 1,371
+// ms and the second rope passes at 1,738 ms.
+import test_tabs { wait }
+import ./helpers { first_mark, open_game, stage, text_of }
 
-test "the page shows the jumper" with test_tabs {
-  expect open_tab("/").is_visible(role(:img, "A jumper between two ropes"))
+with test_tabs
+
+test "a click on the mark lands a full stroke there" {
+  tab = open_game()
+  wait(2s)
+  expect text_of(tab, ".count") == "0 strokes"
+    and text_of(tab, ".hint").starts_with("Aim at the dashed")
+  tab.point_at(stage(), first_mark().x, first_mark().y)
+  tab.pointer_down()
+  tab.pointer_up()
+  wait(800ms)
+  expect text_of(tab, ".count, .verdict") == "1 stroke | Full and true"
+}
+
+test "the jumper floats while the button is held, and can be steered off the mark" {
+  tab = open_game()
+  tab.point_at(stage(), first_mark().x, first_mark().y)
+  tab.pointer_down()
+  wait(900ms)
+  tab.point_at(stage(), first_mark().x + 200.0, first_mark().y)
+  wait(200ms)
+  expect text_of(tab, ".count, .hint") == "0 strokes | Let go to come down."
+  tab.pointer_up()
+  wait(300ms)
+  expect text_of(tab, ".count, .verdict") == "1 stroke | Full, but off the mark"
+}
+
+test "Space aims by itself, and its timing decides the stroke" {
+  (delay, said) =
+    each((1371ms, "Full and true × 2"), (1560ms, "A little thin"), (1700ms, "Dry and ragged"))
+  tab = open_game()
+  tab.press("space")
+  wait(delay)
+  tab.press("space")
+  wait(800ms)
+  expect text_of(tab, ".count, .verdict") == "2 strokes | {said}"
+}
+
+test "a right click isn't a spring" {
+  tab = open_game()
+  tab.right_click(stage())
+  wait(800ms)
+  expect text_of(tab, ".count") == "0 strokes"
+}
+
+test "lifting an earlier finger doesn't end the jump" {
+  tab = open_game()
+  tab.finger_down(stage(), 100.0, 300.0)
+  tab.finger_down(stage(), first_mark().x, first_mark().y, finger: 2)
+  tab.finger_up()
+  wait(900ms)
+  expect text_of(tab, ".count") == "0 strokes"
+  tab.finger_up(finger: 2)
+  wait(400ms)
+  expect text_of(tab, ".count, .verdict") == "1 stroke | Full and true"
+}
+
+test "an interrupted jump waits, and then carries on" {
+  interruption = each("escape", "another tab", "a call")
+  tab = open_game()
+  tab.finger_down(stage(), first_mark().x, first_mark().y)
+  wait(200ms)
+  match interruption {
+    "escape" => tab.press("escape")
+    "a call" => tab.cancel_touch()
+    else => {
+      tab.hide()
+      tab.show()
+    }
+  }
+
+  wait(2s)
+  expect text_of(tab, ".count, .hint") == "0 strokes | Paused. Press to carry on."
+  tab.press("space")
+  wait(700ms)
+  expect text_of(tab, ".count") == "1 stroke"
+}
+
+test "a key that's still held doesn't end a pause by repeating" {
+  tab = open_game()
+  tab.key_down("space")
+  tab.press("escape")
+  tab.key_repeat("space")
+  expect text_of(tab, ".hint") == "Paused. Press to carry on."
 }

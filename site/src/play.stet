@@ -7,8 +7,52 @@ import ./scene/stage { Stage }
 import ./session { Session, longest_step_ms }
 
 pub var screen = window_size()
-pub var current = Session(1)
+pub var current = Session(2)
 var scenery = Stage(@current, @screen)
+
+// Where the mouse is on the screen. The paper moves beneath it, so it aims afresh in each frame.
+var mouse: Point? = none
+
+// Only the latest press can end a jump, so two thumbs can take turns.
+pub type Control = space | pointer(id: Int)
+var holder: Control? = none
+
+// The time, on the frames' clock, that the game has been played up to.
+var played_until = 0.0
+
+// Presses call this too, so that they count from when they happened and not from the next frame.
+fn play_until(time: F64) {
+  @current.advance(time - @played_until)
+  @played_until = max(time, @played_until)
+}
+
+pub fn point(event: PointerEvent) {
+  pixel = Point(event.x, event.y)
+  @mouse = if event.touch { none } else { pixel }
+  @current.point_at(@scenery.eye.place_at(pixel))
+}
+
+pub fn press(control: Control, time: F64) {
+  play_until(time)
+  @holder = control
+  @current.press()
+}
+
+pub fn release(control: Control, time: F64) {
+  if @holder != control { return }
+  play_until(time)
+  @holder = none
+  @current.release()
+}
+
+pub fn pause() { @current.pause() }
+
+task pause_when_away {
+  loop {
+    await Window.wait_for(["blur", "visibilitychange"])
+    pause()
+  }
+}
 
 fn window_size() -> Point {
   (width, height) = Window.size()
@@ -23,7 +67,8 @@ pub fn animate(canvas: HTMLCanvasElement) {
     ms = min(now - last_frame, longest_step_ms)
     last_frame = now
     @screen = window_size()
-    @current.advance(ms)
+    if @mouse is some(pixel) { @current.point_at(@scenery.eye.place_at(pixel)) }
+    play_until(now)
     @scenery.advance(@current, @screen, ms)
     paper.soak(@current.land, @current.run.strokes, ms)
     fit_to_window(pen)
