@@ -85,6 +85,47 @@ main {
 
 .hint:empty { display: none }
 
+/* The finished painting */
+
+.gallery {
+  position: absolute;
+  inset: 0;
+  display: grid;
+  grid-template: minmax(0, 1fr) auto / minmax(0, 1fr);
+  gap: 1.75rem;
+  padding: clamp(1.25rem, 4vmin, 2.5rem);
+  background: var(--floor);
+  color: var(--paper);
+  visibility: hidden;
+}
+
+.gallery.hung { visibility: visible }
+.wall { container-type: size; display: grid; place-items: center }
+.mount { transition: box-shadow 0.6s }
+.hung .mount { box-shadow: 0 0 0 1px #8a7a58, 0 0 0 9px #cfc3a4, 0 14px 36px 8px rgb(0 0 0 / 0.45) }
+.mount canvas { display: block; width: 100% }
+
+.gallery footer {
+  display: flex;
+  flex-wrap: wrap;
+  justify-content: space-between;
+  align-items: center;
+  gap: 1rem 2rem;
+  width: min(100%, 64rem);
+  margin-inline: auto;
+}
+
+.hung footer { animation: appear 0.6s }
+.label h2 { margin: 0 0 0.25rem; font-size: 1.5rem; font-style: italic; font-weight: 400 }
+.label p { margin: 0 }
+.craft { color: #b9b2a4 }
+
+@media (max-height: 500px) and (orientation: landscape) {
+  .gallery { grid-template: minmax(0, 1fr) / minmax(0, 1fr) 17rem; font-size: 0.9rem }
+  .gallery footer { align-content: center }
+  .label h2 { font-size: 1.15rem }
+}
+
 @keyframes appear {
   from { opacity: 0 }
 }

@@ -1,3 +1,4 @@
+import ./gallery { Gallery }
 import ./hud { Hud }
 import ./play
 
@@ -5,7 +6,9 @@ import browser
 
 fn key_down(event: KeyEvent) {
   match event.key {
-    " " => {
+    // Once the painting is up, Space presses its buttons, unless it's still down from the last
+    // jump.
+    " " if event.repeat or not play.is_hung => {
       event.prevent_default()
       if not event.repeat { play.press(:space, event.time_stamp) }
     }
@@ -37,6 +40,6 @@ view Page() {
       on.pointercancel={play.pause()}
       on.contextmenu={event.prevent_default()}
     ></canvas>
-    <Hud/>
+    if play.frame is some(frame) { <Gallery frame={frame}/> } else { <Hud/> }
   </main>
 }

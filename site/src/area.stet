@@ -9,3 +9,17 @@ pub fn Area.around(middle: Point, size: Point) -> Area {
 
 pub fn Area.size(self) -> Point { @to - @from }
 pub fn Area.middle(self) -> Point { @from.toward(@to, 0.5) }
+
+pub fn Area.corners(self) -> List<Point> {
+  [@from, Point(@to.x, @from.y), @to, Point(@from.x, @to.y)]
+}
+
+pub fn Area.including(self, place: Point) -> Area {
+  Area {
+    from: Point(min(@from.x, place.x), min(@from.y, place.y)),
+    to: Point(max(@to.x, place.x), max(@to.y, place.y)),
+  }
+}
+
+// This is inside out, so that including a place in it gives just that place.
+pub const nothing = Area { from: Point(1e9, 1e9), to: Point(-1e9, -1e9) }

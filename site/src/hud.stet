@@ -49,6 +49,7 @@ view Hint() {
       :paused => "Paused. Press to carry on."
       :jumping if @is_learning and @is_airborne => "Let go to come down."
       :jumping if @is_learning => "Aim at the next mark, and spring as the ring turns red."
+      :tripped => "Caught by the rope!"
       else => {}
     }
   </p>

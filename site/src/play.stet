@@ -1,5 +1,10 @@
 // The page's state, and the loop that moves it on.
 import browser
+import page
+import ./area { Area }
+import ./land/landscape { Seed }
+import ./scene/camera
+import ./scene/ending
 import ./point { Point }
 import ./scene/drawing { Pen }
 import ./scene/sheet { Sheet }
@@ -9,6 +14,11 @@ import ./session { Session, longest_step_ms }
 pub var screen = window_size()
 pub var current = Session(2)
 var scenery = Stage(@current, @screen)
+var paper = Sheet()
+
+// The part of the paper that's kept, once the jumper has fallen.
+pub var frame: Area? = none
+pub live is_hung = ending.rise(@current) == 1.0
 
 // Where the mouse is on the screen. The paper moves beneath it, so it aims afresh in each frame.
 var mouse: Point? = none
@@ -19,6 +29,14 @@ var holder: Control? = none
 
 // The time, on the frames' clock, that the game has been played up to.
 var played_until = 0.0
+
+pub fn begin(seed: Seed) {
+  @current = Session(seed)
+  @scenery = Stage(@current, @screen)
+  @paper.clear()
+  @frame = none
+  @mouse = none
+}
 
 // Presses call this too, so that they count from when they happened and not from the next frame.
 fn play_until(time: F64) {
@@ -61,7 +79,7 @@ fn window_size() -> Point {
 
 pub fn animate(canvas: HTMLCanvasElement) {
   pen = drawing.pen_for(canvas)
-  var paper = Sheet(), last_frame = await Window.next_frame()
+  var last_frame = await Window.next_frame()
   loop {
     now = await Window.next_frame()
     ms = min(now - last_frame, longest_step_ms)
@@ -69,11 +87,35 @@ pub fn animate(canvas: HTMLCanvasElement) {
     @screen = window_size()
     if @mouse is some(pixel) { @current.point_at(@scenery.eye.place_at(pixel)) }
     play_until(now)
-    @scenery.advance(@current, @screen, ms)
-    paper.soak(@current.land, @current.run.strokes, ms)
+    if @is_hung { continue }
+    advance_scene(ms)
     fit_to_window(pen)
-    @scenery.draw(pen, @current, paper, @screen)
+    @scenery.draw(pen, @current, @paper, @screen)
+    if @frame is some(frame) { @scenery.draw_wall(pen, @current, frame, @screen) }
   }
+}
+
+fn advance_scene(ms: F64) {
+  @scenery.advance(@current, @screen, ms)
+  @paper.soak(@current.land, @current.run.strokes, ms)
+  if ending.fall(@current) < 1.0 { return }
+
+  kept = @frame else {
+    @frame = @paper.finish(@current.land, @current.run)
+    return
+  }
+
+  hook = page.rect("#painting") else return
+  opening = Area {
+    from: Point(hook.x, hook.y),
+    to: Point(hook.x + hook.width, hook.y + hook.height),
+  }
+
+  @scenery.rise_toward(camera.overhead(kept, opening), @current, @screen)
+}
+
+pub fn print_onto(canvas: HTMLCanvasElement) {
+  if @frame is some(frame) { @paper.print_onto(canvas, frame) }
 }
 
 // A whole number of canvas pixels to each of the page's leaves no seams between the paper's strips.

@@ -122,7 +122,7 @@ fn wrinkles(edit brush: Brush, shape: Ridge, path: [Point], slope: Point) {
 }
 
 fn inside(shape: Ridge, place: Point) -> Point {
-  Point(place.x, max(place.y, shape.crest(place.x * 2.0 / shape.width).y))
+  Point(place.x, min(max(place.y, shape.crest(place.x * 2.0 / shape.width).y), shape.foot()))
 }
 
 // Clusters of dots, which read as distant trees.

@@ -29,7 +29,7 @@ test "someone who lands on every mark paints the picture as it was planned" (see
 }
 
 test "that holds for the seeds whose groves are furthest apart" {
-  expect_stops_within_reach(each(18_535, 42_179, 54_033, 62_104, 94_749))
+  expect_stops_within_reach(each(18_535, 33_048, 42_179, 54_033, 62_104, 94_749))
 }
 
 test "a seed always gives the same landscape, and the next seed gives another" {

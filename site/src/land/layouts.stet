@@ -50,7 +50,7 @@ const lake = Layout {
     massif(1560.0, 900.0, 760.0, 170.0, 0.62),
     massif(1020.0, 975.0, 700.0, 200.0, 0.7),
     massif(500.0, 830.0, 1050.0, 300.0, 0.4),
-    massif(560.0, 1220.0, 1100.0, 190.0, 1.0),
+    massif(560.0, 1208.0, 1100.0, 190.0, 1.0),
   ],
   groves: [
     Grove { mountain: 7, from: -0.6, to: 0.4, count: 6, height: 260.0 },
@@ -93,10 +93,10 @@ const river = Layout {
     massif(880.0, 640.0, 1000.0, 470.0, 0.5),
     massif(400.0, 670.0, 950.0, 300.0, 0.15),
     massif(960.0, 930.0, 680.0, 170.0, 0.6),
-    massif(1480.0, 970.0, 680.0, 190.0, 0.7),
+    massif(1480.0, 980.0, 680.0, 190.0, 0.7),
     massif(2010.0, 560.0, 950.0, 400.0, 0.2),
     massif(2070.0, 800.0, 800.0, 330.0, 0.45),
-    massif(1880.0, 1230.0, 1050.0, 190.0, 1.0),
+    massif(1880.0, 1220.0, 1050.0, 190.0, 1.0),
   ],
   groves: [
     Grove { mountain: 7, from: 0.6, to: -0.35, count: 6, height: 250.0 },

@@ -1,4 +1,5 @@
 // A view of the paper in perspective.
+import ../area { Area }
 import ../point { Point, mix }
 import ../session { Session }
 
@@ -34,6 +35,16 @@ pub fn Camera.toward(self, goal: Camera, share: F64) -> Camera {
     anchor: @anchor.toward(goal.anchor, share),
     zoom: 1.0 / mix(1.0 / @zoom, 1.0 / goal.zoom, share),
     tilt: mix(@tilt, goal.tilt, share),
+  }
+}
+
+// A view from straight above, in which the paper's `frame` fills the screen's `opening`.
+pub fn overhead(frame: Area, opening: Area) -> Camera {
+  Camera {
+    focus: frame.middle(),
+    anchor: opening.middle(),
+    zoom: opening.size().x / frame.size().x,
+    tilt: 0.0,
   }
 }
 

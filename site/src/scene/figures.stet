@@ -23,10 +23,9 @@ pub fn draw_jumper(pen: Pen, pose: Pose, breeze: Point) {
     stroke_path(pen, tail, 4.0, "#e3a93c")
   }
 
-  shoulders = pose.neck.toward(pose.hip, 0.15)
   for arm in [pose.arms.0, pose.arms.1] {
     fill_oval(pen, arm.tip, 4.0, 4.0, skin)
-    stroke_path(pen, [shoulders, arm.joint, arm.joint.toward(arm.tip, 0.68)], 8.5, vermilion)
+    stroke_path(pen, [pose.shoulders(), arm.joint, arm.joint.toward(arm.tip, 0.68)], 8.5, vermilion)
   }
 
   side = (pose.hip - pose.neck).across()

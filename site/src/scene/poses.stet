@@ -2,10 +2,12 @@
 import ../point { Point, ease }
 import ../rules/tempo { cue }
 import ../session { Session }
+import ./ending
 
 pub data Limb { joint: Point, tip: Point }
 pub data Pose { hip: Point, neck: Point, arms: (Limb, Limb), legs: (Limb, Limb) }
 
+pub fn Pose.shoulders(self) -> Point { @neck.toward(@hip, 0.15) }
 pub fn Pose.head(self) -> Point { @neck + (@neck - @hip) * 0.42 }
 
 pub fn Pose.toward(self, goal: Pose, share: F64) -> Pose {
@@ -50,7 +52,22 @@ const tuck = Pose {
   legs: both(19.0, -38.0, 6.0, -19.0),
 }
 
-pub fn of(play: Session) -> Pose {
+pub const sprawl = Pose {
+  ..upright,
+  arms: (limb(-24.0, -72.0, -38.0, -89.0), limb(25.0, -72.0, 41.0, -58.0)),
+  legs: (limb(-16.0, -27.0, -29.0, -7.0), limb(25.0, -33.0, 22.0, -8.0)),
+}
+
+pub const sprawl_angle = 0.55
+
+// The point that the whole body turns about.
+pub const pivot = Point(0.0, -54.0)
+
+pub fn of(play: Session) -> Pose { before_any_fall(play).toward(sprawl, ending.fall(play)) }
+
+pub fn angle(play: Session) -> F64 { sprawl_angle * ending.fall(play) }
+
+fn before_any_fall(play: Session) -> Pose {
   body = play.run.jumper
   if body.is_airborne() {
     return upright.toward(tuck, ease(F64(body.lift), 150.0, 800.0))

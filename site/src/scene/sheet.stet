@@ -1,11 +1,15 @@
-// The sheet of paper, as a canvas on which the ink builds up. Only strokes are ever drawn on it.
+// The sheet of paper, as a canvas on which the ink builds up. Nothing is ever drawn on it but
+// strokes and the signature.
 import browser
+import ../area { Area }
+import ../point { Point }
+import ./signature
 import ../chance { Dice }
 import ../ink/brush { Dab }
-import ../ink/framing { whole_paper }
+import ../ink/framing { seal_size, whole_paper }
 import ../ink/strokes
 import ../land/landscape { Landscape }
-import ../rules/game { Stroke }
+import ../rules/game { Game, Stroke }
 import ./drawing { Pen, ink_at, trace_path }
 
 // This keeps the canvas under the 16 million pixels that some phones allow.
@@ -17,6 +21,7 @@ const soak_ms = 260.0
 pub type Sheet {
   surface: Pen,
   strokes_seen: Int = 0,
+  inked: Area = area.nothing,
   wet: Deque<Dab> = Deque(),
   dabs_per_ms: F64 = 0.0,
 }
@@ -35,6 +40,7 @@ pub fn Sheet.canvas(self) -> HTMLCanvasElement { @surface.canvas }
 
 pub fn Sheet.clear(edit self) {
   @strokes_seen = 0
+  @inked = area.nothing
   @wet = Deque()
   @surface.fill_style = rice_paper(@surface)
   @surface.fill_rect(
@@ -48,7 +54,11 @@ pub fn Sheet.clear(edit self) {
 // Takes up any strokes that are new, and lets their ink soak in for a while.
 pub fn Sheet.soak(edit self, land: Landscape, made: [Stroke], ms: F64) {
   for beat in @strokes_seen..made.size {
-    for dab in strokes.dabs(land, beat, made[beat]) { @wet.push_back(dab) }
+    for dab in strokes.dabs(land, beat, made[beat]) {
+      @inked = framing.with_dab(@inked, dab)
+      @wet.push_back(dab)
+    }
+
     @dabs_per_ms = F64(@wet.size) / soak_ms
   }
 
@@ -56,6 +66,30 @@ pub fn Sheet.soak(edit self, land: Landscape, made: [Stroke], ms: F64) {
   for _ in 0..(@dabs_per_ms * ms).ceil().to_int_clamped() {
     lay(@surface, @wet.pop_front() else break)
   }
+}
+
+// Dries the last of the ink, signs where the jumper fell, and returns the part to keep.
+pub fn Sheet.finish(edit self, land: Landscape, run: Game) -> Area {
+  @soak(land, run.strokes, soak_ms)
+  fall = Point.from_spot(run.spot)
+  @surface.draw_image(
+    signature.seal(),
+    fall.x - seal_size / 2.0,
+    fall.y - seal_size / 2.0,
+    seal_size,
+    seal_size,
+  )
+  framing.frame(@inked, fall)
+}
+
+pub fn Sheet.print_onto(self, canvas: HTMLCanvasElement, frame: Area) {
+  corner = (whole_paper.from - frame.from) * pixels_per_unit
+  canvas.width = (frame.size().x * pixels_per_unit).round()
+  canvas.height = (frame.size().y * pixels_per_unit).round()
+  pen = drawing.pen_for(canvas)
+  pen.fill_style = drawing.paper
+  pen.fill_rect(0, 0, canvas.width, canvas.height)
+  pen.draw_image(@canvas(), corner.x.round(), corner.y.round())
 }
 
 fn lay(surface: Pen, dab: Dab) {

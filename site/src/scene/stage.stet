@@ -1,6 +1,8 @@
 // Draws one frame: the paper, what's marked on it for the moment, and the people and ropes above.
 import browser
 import math { tau }
+import ../area { Area }
+import ./ending
 import ../ink/framing { whole_paper }
 import ../point { Point, ease, mix, spread, units }
 import ../rules/game { mark_radius }
@@ -27,13 +29,30 @@ pub fn Stage.new(play: Session, screen: Point) -> Stage {
 }
 
 pub fn Stage.advance(edit self, play: Session, screen: Point, ms: F64) {
+  if ending.rise(play) > 0.0 { return }
   @eye = @eye.toward(camera.following(play, screen), 1.0 - (-ms / (play.beat_ms() * 0.22)).exp())
   @pair.keep_up(play.run, ms)
+}
+
+pub fn Stage.rise_toward(edit self, overhead: Camera, play: Session, screen: Point) {
+  if ending.rise(play) > 0.0 {
+    @eye = camera.following(play, screen).toward(overhead, ending.rise(play))
+  }
+}
+
+// As the view rises, the paper outside the frame darkens into a wall.
+pub fn Stage.draw_wall(self, pen: Pen, play: Session, frame: Area, screen: Point) {
+  pen.fill_style = "rgb(43 41 38 / {ease(ending.rise(play), 0.4, 1.0).to_fixed(3)})"
+  pen.begin_path()
+  pen.rect(0, 0, screen.x, screen.y)
+  drawing.trace_path(pen, frame.corners().map(corner => @eye.project(corner)))
+  pen.fill(:evenodd)
 }
 
 pub fn Stage.draw(self, pen: Pen, play: Session, paper: Sheet, screen: Point) {
   draw_paper(pen, @eye, paper, screen)
   if play.stage != :tripped { draw_guides(pen, @eye, play) }
+  pen.global_alpha = 1.0 - ease(ending.rise(play), 0.1, 0.6)
   @draw_shadows(pen, play)
 
   are_ropes_in_front = play.run.belly(:first).swing >= 0
@@ -41,6 +60,18 @@ pub fn Stage.draw(self, pen: Pen, play: Session, paper: Sheet, screen: Point) {
   for rope in Rope.all { @draw_rope(pen, play, rope) }
   for side in [-1.0, 1.0] { figures.draw_turner(pen, @eye, @pair, play.run, side) }
   if not are_ropes_in_front { @draw_jumper(pen, play) }
+  if play.stage == :tripped and ending.fall(play) == 0.0 { draw_snag(pen, @eye, play) }
+  pen.global_alpha = 1
+}
+
+// Red rays point to where the rope has caught.
+fn draw_snag(pen: Pen, eye: Camera, play: Session) {
+  ankle = eye.project(Point.from_spot(play.run.spot), height: units(ropes.skim_height))
+  length = mix(30.0, 58.0, ease(play.ms_since_trip, 0.0, 150.0)) * eye.zoom
+  for share in spread(9) {
+    ray = Point.at_angle(mix(-0.12, 0.62, share) * tau) * length
+    stroke_path(pen, [ankle + ray * 0.65, ankle + ray], 3.5, vermilion)
+  }
 }
 
 // A 2D canvas has no perspective, so the paper is drawn in thin strips, each at its own scale.
@@ -94,7 +125,12 @@ fn Stage.draw_shadows(self, pen: Pen, play: Session) {
   for rope in Rope.all {
     nearness = 1.0 - ease(units(play.run.belly(rope).height), 0.0, 200.0)
     shadow = @pair.rope_curve(play.run, rope).map(it => @eye.project(it.place))
-    stroke_path(pen, shadow, mix(12.0, 4.0, nearness) * @eye.zoom, ink_at(0.12 * nearness))
+    stroke_path(
+      pen,
+      shadow,
+      mix(12.0, 4.0, nearness) * @eye.zoom,
+      ink_at(0.12 * nearness * (1.0 - ending.fall(play))),
+    )
   }
 
   feet = Point.from_spot(play.run.spot)
@@ -103,7 +139,8 @@ fn Stage.draw_shadows(self, pen: Pen, play: Session) {
 }
 
 fn Stage.draw_rope(self, pen: Pen, play: Session, rope: Rope) {
-  path = @pair.rope_curve(play.run, rope).map(it => @eye.project(it.place, height: it.height))
+  curve = @pair.rope_curve(play.run, rope, slack: ending.fall(play))
+  path = curve.map(it => @eye.project(it.place, height: it.height))
   width = 4.5 * @eye.scale_at(@pair.middle)
 
   // The pale edge keeps a black rope in sight over a black mountain.
@@ -113,12 +150,16 @@ fn Stage.draw_rope(self, pen: Pen, play: Session, rope: Rope) {
 
 fn Stage.draw_jumper(self, pen: Pen, play: Session) {
   place = Point.from_spot(play.run.spot)
-  soles = @eye.project(place, height: units(play.run.jumper.height()))
+  fall = ending.fall(play)
+  waist =
+    @eye.project(place, height: (units(play.run.jumper.height()) - poses.pivot.y) * (1.0 - fall))
   scale = @eye.scale_at(place)
   updraft = if play.run.jumper.motion == :falling { F64(play.run.jumper.lift) / 30.0 } else { 0.0 }
   breeze = Point(14.0, 20.0 - updraft) + (@pair.middle - place) * 0.4
   pen.save()
-  pen.transform(scale, 0, 0, scale, soles.x, soles.y)
+  pen.transform(scale, 0, 0, scale * mix(1.0, @eye.tilt.cos(), fall), waist.x, waist.y)
+  pen.rotate(poses.angle(play))
+  pen.translate(-poses.pivot.x, -poses.pivot.y)
   figures.draw_jumper(pen, poses.of(play), breeze * (32.0 / max(breeze.length(), 20.0)))
   pen.restore()
 }

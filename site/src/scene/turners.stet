@@ -32,10 +32,12 @@ pub fn Turners.hand(self, run: Game, rope: Rope, side: F64) -> Aloft {
   }
 }
 
-// However far behind the turners are, they swing the middle of the rope round the jumper.
-pub fn Turners.rope_curve(self, run: Game, rope: Rope) -> List<Aloft> {
+// However far behind the turners are, they swing the middle of the rope round the jumper. With a
+// `slack` of 1, it has dropped to the paper.
+pub fn Turners.rope_curve(self, run: Game, rope: Rope, slack: F64 = 0.0) -> List<Aloft> {
   belly = run.belly(rope)
-  under = Point.from_spot(run.spot) + Point(0.0, units(belly.swing))
+  under = Point.from_spot(run.spot)
+    + Point(0.0, units(belly.swing) + slack * (22.0 - units(belly.height) * 0.4))
   (left, right) = (@hand(run, rope, -1.0), @hand(run, rope, 1.0))
   spread(41).map(share => {
     bulge = (pi * share).sin()
@@ -44,7 +46,11 @@ pub fn Turners.rope_curve(self, run: Game, rope: Rope) -> List<Aloft> {
         mix(left.place.x, right.place.x, share) + (under.x - @middle.x) * bulge,
         mix(left.place.y, under.y, bulge),
       ),
-      height: mix(left.height, units(belly.height), bulge),
+      height: mix(
+        mix(left.height, units(belly.height), bulge),
+        left.height * (1.0 - bulge).powi(3),
+        slack,
+      ),
     }
   })
 }

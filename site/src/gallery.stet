@@ -1,0 +1,46 @@
+// The finished painting, hung on a wall.
+import browser
+import extra/zoomable { Zoomable }
+import ./area { Area }
+import ./play
+import ./tally
+
+// This is laid out unseen while the view rises, so that the camera can end exactly where it hangs.
+pub view Gallery(frame: Area) {
+  live title = play.current.land.title
+  live contents = tally.contents(play.current.run.strokes.size)
+
+  <section class="gallery dark" class.hung={play.is_hung}>
+    <div class="wall">
+      <div
+        class="mount light"
+        style.width="min(100cqw, {100.0 * frame.size().x / frame.size().y}cqh)"
+      >
+        <Zoomable label="Your painting" most={4.0} wheel_zooms>
+          <canvas
+            id="painting"
+            role="img"
+            aria-label="An ink painting of {@contents}"
+            on.mount={play.print_onto(element)}
+          ></canvas>
+        </Zoomable>
+      </div>
+    </div>
+    <footer>
+      <div class="label">
+        <h2>{@title}</h2>
+        <p class="contents">{@contents}</p>
+        <p class="craft">{tally.craft(play.current.run.strokes)}</p>
+      </div>
+      <div class="row">
+        <button
+          class="primary"
+          autofocus={play.is_hung}
+          on.click={play.begin(play.current.land.seed)}
+        >
+          "Jump again"
+        </button>
+      </div>
+    </footer>
+  </section>
+}

@@ -1,0 +1,118 @@
+import test_tabs { BrowserTab, TestColor, css, wait }
+import ./helpers { first_mark, open_game, stage, text_of }
+import ./ink/brush { Dab }
+import ./ink/framing
+import ./ink/strokes
+import ./land/landscape { Landscape }
+import ./point { Point }
+import ./rules/game { Stroke }
+
+with test_tabs
+
+// How many times a shape's edge goes round a place.
+fn winding(shape: [Point], place: Point) -> Int {
+  var turns = 0
+  for i, from in shape {
+    to = shape[(i + 1) % shape.size]
+    if (from.y <= place.y) == (to.y <= place.y) { continue }
+    crossing = from.x + (to.x - from.x) * (place.y - from.y) / (to.y - from.y)
+    if crossing > place.x {
+      turns += if to.y > from.y { 1 } else { -1 }
+    }
+  }
+
+  turns
+}
+
+// A slow model of the canvas. Bare paper has a red of 248, and ink has 20.
+fn red_at(dabs: [Dab], place: Point) -> F64 {
+  var red = 248.0
+  for dab in dabs {
+    if dab.shapes.sum(shape => winding(shape, place)) == 0 { continue }
+    strength = dab.mist.map(it => (it.bottom - place.y) / (it.bottom - it.top)) else 1.0
+    red += (20.0 - red) * dab.tone * strength.clamp(0.0, 1.0)
+  }
+
+  red
+}
+
+fn color_on(tab: BrowserTab, frame: Area, place: Point) -> TestColor {
+  pixel = (place - frame.from) * (tab.bounding_box(css("#painting")).width / frame.size().x)
+  tab.color_at(css("#painting"), pixel.x, pixel.y)
+}
+
+// Reads the picture back, and compares it with strokes of these clearances on landscape 2's marks.
+fn expect_painting(tab: BrowserTab, clearances: [Int]) {
+  land = Landscape(2)
+  var dabs = List<Dab>(), inked = area.nothing
+  for beat, clearance in clearances {
+    dabs.append(strokes.dabs(land, beat, Stroke {
+      spot: land.route().stop(beat),
+      clearance,
+      is_on_mark: true,
+    }))
+  }
+
+  for dab in dabs { inked = framing.with_dab(inked, dab) }
+  fall = Point.from_spot(land.route().stop(clearances.size - 1))
+  frame = framing.frame(inked, fall)
+  seal = color_on(tab, frame, fall + Point(74.0, 0.0))
+  expect seal.r > seal.g + 80
+
+  var inky_places = 0
+  for cell in 0..336 {
+    share = Point((F64(cell % 24) + 0.5) / 24.0, (F64(cell / 24) + 0.5) / 14.0)
+    place = frame.from + Point(frame.size().x * share.x, frame.size().y * share.y)
+    red = red_at(dabs, place)
+
+    // The model knows nothing of the seal, or of how a canvas blends the pixels along an edge.
+    nearby = Area.around(place, Point(3.0, 3.0)).corners()
+    if (place - fall).length() < 115.0 or nearby.any(it => not red_at(dabs, it).is_near(red, 5.0)) {
+      continue
+    }
+
+    expect F64(color_on(tab, frame, place).r).is_near(red, 14.0)
+    if red < 215.0 { inky_places += 1 }
+  }
+
+  expect inky_places >= 8
+}
+
+test "the painting has exactly the strokes that were made, and a new run has none of them" {
+  set_time_limit(2m)
+  tab = open_game()
+  for pause in [1700ms, 1000ms, 6s] {
+    tab.press("space")
+    wait(pause)
+  }
+
+  expect text_of(tab, ".contents, .craft") == "3 mountains | 3 strokes: 2 full, 3 on the mark"
+  expect_painting(tab, [830, 170, 830])
+
+  tab.click("Jump again")
+  expect text_of(tab, ".count") == "0 strokes"
+  tab.press("space")
+  wait(6s)
+  expect_painting(tab, [830])
+}
+
+test "presses after a trip change nothing, and don't skip the painting" {
+  set_time_limit(2m)
+  tab = open_game()
+  tab.point_at(stage(), first_mark().x + 200.0, first_mark().y)
+  tab.press("space")
+  wait(1900ms)
+  expect text_of(tab, ".hint") == "Caught by the rope!"
+  tab.press("space")
+  wait(1500ms)
+  tab.click(stage())
+  tab.key_down("space")
+  expect not tab.is_visible("Jump again")
+  wait(2500ms)
+  tab.key_repeat("space")
+  tab.key_up("space")
+  expect text_of(tab, ".contents, .craft") == "1 mountain | 1 stroke: 1 full, 0 on the mark"
+
+  tab.press("space")
+  expect text_of(tab, ".count") == "0 strokes"
+}
