@@ -8,6 +8,8 @@
   --faded-ink: #5d5953;
   --vermilion: #c7382a;
   --floor: #2b2926;
+  --silk: #cfc3a4;
+  --dim: #b9b2a4;
   --font-sans: "Iowan Old Style", "Palatino Linotype", Palatino, Georgia, "Liberation Serif", serif;
   --font-heading: var(--font-sans);
   --font-size: 17px;
@@ -17,6 +19,7 @@
 main {
   position: fixed;
   inset: 0;
+  display: flex;
   overflow: hidden;
   background: var(--paper);
   color: var(--ink);
@@ -25,13 +28,54 @@ main {
 }
 
 .stage {
-  position: absolute;
+  flex: 1 1 0;
   width: 100%;
+  min-width: 0;
   height: 100%;
+  min-height: 0;
   cursor: crosshair;
   outline: none;
   touch-action: none;
   -webkit-tap-highlight-color: transparent;
+}
+
+/* The title */
+
+.welcome {
+  order: -1;
+  display: grid;
+  align-content: safe center;
+  justify-items: start;
+  gap: clamp(0.5rem, 2.8vh, 1.4rem);
+  width: 23.5rem;
+  padding: 1rem 2.25rem;
+  overflow-y: auto;
+  border-right: 6px solid var(--silk);
+  background: var(--floor);
+  color: var(--paper);
+}
+
+.welcome > * { margin: 0 }
+.welcome h1 { font-size: clamp(1.5rem, 7vh, 3.5rem); font-weight: 400; line-height: 1.02; text-wrap: wrap }
+.welcome h1 span { white-space: nowrap }
+.welcome dl { display: grid; grid-template-columns: auto 1fr; gap: 0.3rem 0.8rem }
+.welcome dt { color: #f08a6c; font: inherit; font-style: italic }
+.welcome dd { margin: 0 }
+.welcome button { height: auto; padding: 0.6rem 2.2rem; font-size: 1.2rem }
+.welcome small { color: var(--dim) }
+
+@media (max-width: 700px) and (orientation: portrait) {
+  main { flex-direction: column-reverse }
+
+  .welcome {
+    gap: 0.7rem;
+    width: auto;
+    padding: 1.25rem;
+    border-top: 6px solid var(--silk);
+    border-right: 0;
+  }
+
+  .welcome h1 { font-size: 1.7rem }
 }
 
 /* Over the game */
@@ -102,7 +146,7 @@ main {
 .gallery.hung { visibility: visible }
 .wall { container-type: size; display: grid; place-items: center }
 .mount { transition: box-shadow 0.6s }
-.hung .mount { box-shadow: 0 0 0 1px #8a7a58, 0 0 0 9px #cfc3a4, 0 14px 36px 8px rgb(0 0 0 / 0.45) }
+.hung .mount { box-shadow: 0 0 0 1px #8a7a58, 0 0 0 9px var(--silk), 0 14px 36px 8px rgb(0 0 0 / 0.45) }
 .mount canvas { display: block; width: 100% }
 
 .gallery footer {
@@ -118,7 +162,7 @@ main {
 .hung footer { animation: appear 0.6s }
 .label h2 { margin: 0 0 0.25rem; font-size: 1.5rem; font-style: italic; font-weight: 400 }
 .label p { margin: 0 }
-.craft { color: #b9b2a4 }
+.craft { color: var(--dim) }
 
 @media (max-height: 500px) and (orientation: landscape) {
   .gallery { grid-template: minmax(0, 1fr) / minmax(0, 1fr) 17rem; font-size: 0.9rem }

@@ -1,11 +1,16 @@
 import ./gallery { Gallery }
 import ./hud { Hud }
 import ./play
+import ./welcome { Welcome }
 
 import browser
 
 fn key_down(event: KeyEvent) {
   match event.key {
+    " " if play.is_demo => {
+      event.prevent_default()
+      play.begin(play.requested_seed())
+    }
     // Once the painting is up, Space presses its buttons, unless it's still down from the last
     // jump.
     " " if event.repeat or not play.is_hung => {
@@ -40,6 +45,12 @@ view Page() {
       on.pointercancel={play.pause()}
       on.contextmenu={event.prevent_default()}
     ></canvas>
-    if play.frame is some(frame) { <Gallery frame={frame}/> } else { <Hud/> }
+    if play.is_demo {
+      <Welcome/>
+    } else if play.frame is some(frame) {
+      <Gallery frame={frame}/>
+    } else {
+      <Hud/>
+    }
   </main>
 }

@@ -34,6 +34,7 @@ test "Space aims by itself, and its timing decides the stroke" {
   (delay, said) =
     each((1371ms, "Full and true × 2"), (1560ms, "A little thin"), (1700ms, "Dry and ragged"))
   tab = open_game()
+  tab.point_at(stage(), 20.0, 300.0)
   tab.press("space")
   wait(delay)
   tab.press("space")

@@ -40,6 +40,7 @@ pub view Gallery(frame: Area) {
         >
           "Jump again"
         </button>
+        <button on.click={play.begin(play.random_seed())}>"New landscape"</button>
       </div>
     </footer>
   </section>

@@ -100,7 +100,8 @@ test "presses after a trip change nothing, and don't skip the painting" {
   set_time_limit(2m)
   tab = open_game()
   tab.point_at(stage(), first_mark().x + 200.0, first_mark().y)
-  tab.press("space")
+  tab.pointer_down()
+  tab.pointer_up()
   wait(1900ms)
   expect text_of(tab, ".hint") == "Caught by the rope!"
   tab.press("space")

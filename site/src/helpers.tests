@@ -12,6 +12,7 @@ pub fn open_game() -> BrowserTab {
   tab.resize(800, 600)
   tab.set_frame_rate(12)
   tab.visit("/?landscape=2")
+  tab.click("Step in")
   wait(200ms)
   tab
 }

@@ -1,8 +1,9 @@
 // The page's state, and the loop that moves it on.
 import browser
 import page
+import router
 import ./area { Area }
-import ./land/landscape { Seed }
+import ./land/landscape { Seed, last_seed }
 import ./scene/camera
 import ./scene/ending
 import ./point { Point }
@@ -11,8 +12,13 @@ import ./scene/sheet { Sheet }
 import ./scene/stage { Stage }
 import ./session { Session, longest_step_ms }
 
-pub var screen = window_size()
-pub var current = Session(2)
+const demo_beats = 60
+
+var screen = window_size()
+
+// Until someone steps in, the game plays itself.
+pub var is_demo = true
+pub var current = Session.under_way(random_seed())
 var scenery = Stage(@current, @screen)
 var paper = Sheet()
 
@@ -30,8 +36,21 @@ var holder: Control? = none
 // The time, on the frames' clock, that the game has been played up to.
 var played_until = 0.0
 
+pub fn random_seed() -> Seed { 1 + Random.below(last_seed) }
+
+pub fn requested_seed() -> Seed {
+  Seed.of(router.query("landscape")?.to_int() else 0) else random_seed()
+}
+
 pub fn begin(seed: Seed) {
-  @current = Session(seed)
+  @is_demo = false
+  @screen = window_size()
+  router.replace("?landscape={seed}")
+  lay_out(Session(seed))
+}
+
+fn lay_out(take fresh: Session) {
+  @current = fresh
   @scenery = Stage(@current, @screen)
   @paper.clear()
   @frame = none
@@ -45,13 +64,20 @@ fn play_until(time: F64) {
 }
 
 pub fn point(event: PointerEvent) {
+  if @is_demo { return }
   pixel = Point(event.x, event.y)
   @mouse = if event.touch { none } else { pixel }
   @current.point_at(@scenery.eye.place_at(pixel))
 }
 
 pub fn press(control: Control, time: F64) {
+  if @is_demo { return }
   play_until(time)
+  if control == :space {
+    @mouse = none
+    @current.point_at(none)
+  }
+
   @holder = control
   @current.press()
 }
@@ -63,7 +89,9 @@ pub fn release(control: Control, time: F64) {
   @current.release()
 }
 
-pub fn pause() { @current.pause() }
+pub fn pause() {
+  if not @is_demo { @current.pause() }
+}
 
 task pause_when_away {
   loop {
@@ -84,15 +112,22 @@ pub fn animate(canvas: HTMLCanvasElement) {
     now = await Window.next_frame()
     ms = min(now - last_frame, longest_step_ms)
     last_frame = now
-    @screen = window_size()
+    @screen = Point(F64(max(canvas.client_width, 1)), F64(max(canvas.client_height, 1)))
     if @mouse is some(pixel) { @current.point_at(@scenery.eye.place_at(pixel)) }
-    play_until(now)
+    if @is_demo { demonstrate_until(now) } else { play_until(now) }
     if @is_hung { continue }
     advance_scene(ms)
-    fit_to_window(pen)
+    fit_to_screen(pen)
     @scenery.draw(pen, @current, @paper, @screen)
     if @frame is some(frame) { @scenery.draw_wall(pen, @current, frame, @screen) }
   }
+}
+
+fn demonstrate_until(time: F64) {
+  if Window.matches_media("(prefers-reduced-motion: reduce)") { return }
+  if @current.run.beat >= demo_beats { lay_out(Session(random_seed())) }
+  @current.demonstrate()
+  play_until(time)
 }
 
 fn advance_scene(ms: F64) {
@@ -119,7 +154,7 @@ pub fn print_onto(canvas: HTMLCanvasElement) {
 }
 
 // A whole number of canvas pixels to each of the page's leaves no seams between the paper's strips.
-fn fit_to_window(pen: Pen) {
+fn fit_to_screen(pen: Pen) {
   density = if window.device_pixel_ratio > 1.2 { 2.0 } else { 1.0 }
   size = @screen * density
   if size == Point(F64(pen.canvas.width), F64(pen.canvas.height)) { return }

@@ -3,6 +3,7 @@ import ./ink/strokes
 import ./land/landscape { Landscape, Seed }
 import ./point { Point, units }
 import ./rules/game { Game, mark_radius }
+import ./rules/reachable { jump_to_mark }
 import ./rules/spot { Spot }
 import ./rules/tempo { ticks_per_beat }
 
@@ -25,7 +26,7 @@ pub type Session {
   // Where the jumper last stood.
   pub readonly foothold: Spot,
   pub readonly ms_since_trip: F64 = 0.0,
-  // This is none until a pointer is used, so that someone with only a keyboard is aimed for.
+  // While this is none, the jumper aims at the mark, which suits someone with only a keyboard.
   pointed_at: Point? = none,
   spare_ms: F64 = 0.0,
 }
@@ -36,7 +37,19 @@ pub fn Session.new(seed: Seed) -> Session {
   Session { foothold: run.spot, land, run }
 }
 
-pub fn Session.point_at(edit self, place: Point) { @pointed_at = place }
+// A run that's already among the pines, for the title screen.
+pub fn Session.under_way(seed: Seed) -> Session {
+  var session = Session(seed)
+  for _ in 0..14 { jump_to_mark(edit session.run) }
+  Session { ..session, stage: :jumping, foothold: session.run.spot }
+}
+
+// Works the button as a good player would.
+pub fn Session.demonstrate(edit self) {
+  if @run.phase >= tempo.cue { @press() } else { @release() }
+}
+
+pub fn Session.point_at(edit self, place: Point?) { @pointed_at = place }
 
 pub fn Session.aim(self) -> Spot {
   place = @pointed_at else return @run.mark

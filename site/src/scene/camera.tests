@@ -1,5 +1,4 @@
 import ../land/landscape { Seed }
-import ../rules/tempo
 
 test "pointing at where a place is drawn aims at that place" (x: i8, y: i8) {
   eye = following(Session(1), Point(1280.0, 800.0))
@@ -10,7 +9,7 @@ test "pointing at where a place is drawn aims at that place" (x: i8, y: i8) {
 test "the mark, the jumper and the top of the ropes are all in view" (seed: Seed) {
   var play = Session(seed)
   while play.run.beat < 40 {
-    if play.run.phase >= tempo.cue { play.press() } else { play.release() }
+    play.demonstrate()
     play.advance(100.0)
     expect play.stage == :jumping
     for screen in [Point(1280.0, 800.0), Point(360.0, 740.0), Point(800.0, 340.0)] {

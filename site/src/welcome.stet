@@ -1,0 +1,21 @@
+// The title, which stands beside a jumper who is showing how it's done.
+import ./play
+
+pub view Welcome() {
+  <section class="welcome">
+    <h1>"Two Ropes " <span>"Paint a"</span> " Mountain"</h1>
+    <p>"Double Dutch, with the ropes soaked in ink. Every jump you land is a brushstroke."</p>
+    <dl>
+      <dt>"Aim"</dt>
+      <dd>"at the faint mark on the paper"</dd>
+      <dt>"Press"</dt>
+      <dd>"to spring, as the ring turns red"</dd>
+      <dt>"Let go"</dt>
+      <dd>"to come down and paint"</dd>
+    </dl>
+    <button class="primary" autofocus on.click={play.begin(play.requested_seed())}>
+      "Step in"
+    </button>
+    <small>"Use a mouse or a finger. Space alone works too, and aims for you."</small>
+  </section>
+}

@@ -1,0 +1,31 @@
+import test_tabs { css, open_tab, wait }
+import ./helpers { stage, text_of }
+
+with test_tabs
+
+test "the demonstration can't be interfered with, and leaves no strokes behind" {
+  tab = open_tab("/?landscape=77")
+  tab.set_frame_rate(10)
+  tab.click(stage())
+  tab.press("escape")
+  wait(1500ms)
+  tab.press("space")
+  expect tab.address() == "/?landscape=77"
+  expect text_of(tab, ".count") == "0 strokes" and text_of(tab, ".hint").starts_with("Aim at")
+}
+
+test "an address with no such landscape gets another" {
+  tab = open_tab(each("/", "/?landscape=0", "/?landscape=100000", "/?landscape=pine"))
+  tab.click("Step in")
+  expect tab.address().strip_prefix("/?landscape=")?.to_int() is some(1..=99_999)
+}
+
+test "the title fits a phone, either way up" {
+  (width, height) = each((360, 640), (740, 360))
+  tab = open_tab("/")
+  tab.resize(width, height)
+  for box in tab.bounding_boxes(css(".welcome > *, .stage")) {
+    expect box.x >= 0.0 and box.x + box.width <= F64(width)
+    expect box.y >= 0.0 and box.y + box.height <= F64(height)
+  }
+}
