@@ -1,6 +1,5 @@
 // Draws one frame: the paper, what's marked on it for the moment, and the people and ropes above.
 import browser
-import math { tau }
 import ../area { Area }
 import ./ending
 import ../ink/framing { whole_paper }
@@ -11,6 +10,8 @@ import ../rules/tempo { cue }
 import ../session { Session }
 import ./camera { Camera }
 import ./figures
+import ./guides
+import ./spray { Spray }
 import ./drawing { Pen, fill_oval, fill_shape, ink_at, stroke_path, vermilion }
 import ./poses
 import ./sheet { Sheet, pixels_per_unit }
@@ -19,12 +20,18 @@ import ./turners { Turners }
 const strip_height = 2
 
 // The things on the screen that trail after the game, and have no say in it.
-pub type Stage { pub readonly eye: Camera, pair: Turners }
+pub type Stage {
+  pub readonly eye: Camera,
+  pair: Turners,
+  spray: Spray = Spray(),
+  strokes_seen: Int,
+}
 
 pub fn Stage.new(play: Session, screen: Point) -> Stage {
   Stage {
     eye: camera.following(play, screen),
     pair: Turners { middle: Point.from_spot(play.run.spot) },
+    strokes_seen: play.run.strokes.size,
   }
 }
 
@@ -32,6 +39,12 @@ pub fn Stage.advance(edit self, play: Session, screen: Point, ms: F64) {
   if ending.rise(play) > 0.0 { return }
   @eye = @eye.toward(camera.following(play, screen), 1.0 - (-ms / (play.beat_ms() * 0.22)).exp())
   @pair.keep_up(play.run, ms)
+  @spray.advance(ms)
+  if play.stage is :waiting | :jumping { @spray.drip(@pair, play.run, ms) }
+  if play.run.strokes.size > @strokes_seen {
+    @spray.splash(Point.from_spot(play.run.strokes[@strokes_seen].spot), play.beat_ms() / 1400.0)
+    @strokes_seen += 1
+  }
 }
 
 pub fn Stage.rise_toward(edit self, overhead: Camera, play: Session, screen: Point) {
@@ -51,7 +64,7 @@ pub fn Stage.draw_wall(self, pen: Pen, play: Session, frame: Area, screen: Point
 
 pub fn Stage.draw(self, pen: Pen, play: Session, paper: Sheet, screen: Point) {
   draw_paper(pen, @eye, paper, screen)
-  if play.stage != :tripped { draw_guides(pen, @eye, play) }
+  if play.stage != :tripped { guides.draw_underfoot(pen, @eye, play) }
   pen.global_alpha = 1.0 - ease(ending.rise(play), 0.1, 0.6)
   @draw_shadows(pen, play)
 
@@ -59,19 +72,11 @@ pub fn Stage.draw(self, pen: Pen, play: Session, paper: Sheet, screen: Point) {
   if are_ropes_in_front { @draw_jumper(pen, play) }
   for rope in Rope.all { @draw_rope(pen, play, rope) }
   for side in [-1.0, 1.0] { figures.draw_turner(pen, @eye, @pair, play.run, side) }
+  if play.stage != :tripped { guides.draw_mark(pen, @eye, play) }
   if not are_ropes_in_front { @draw_jumper(pen, play) }
-  if play.stage == :tripped and ending.fall(play) == 0.0 { draw_snag(pen, @eye, play) }
+  @draw_spray(pen)
+  if play.stage == :tripped and ending.fall(play) == 0.0 { guides.draw_snag(pen, @eye, play) }
   pen.global_alpha = 1
-}
-
-// Red rays point to where the rope has caught.
-fn draw_snag(pen: Pen, eye: Camera, play: Session) {
-  ankle = eye.project(Point.from_spot(play.run.spot), height: units(ropes.skim_height))
-  length = mix(30.0, 58.0, ease(play.ms_since_trip, 0.0, 150.0)) * eye.zoom
-  for share in spread(9) {
-    ray = Point.at_angle(mix(-0.12, 0.62, share) * tau) * length
-    stroke_path(pen, [ankle + ray * 0.65, ankle + ray], 3.5, vermilion)
-  }
 }
 
 // A 2D canvas has no perspective, so the paper is drawn in thin strips, each at its own scale.
@@ -91,36 +96,6 @@ fn draw_paper(pen: Pen, eye: Camera, paper: Sheet, screen: Point) {
   }
 }
 
-fn ring(eye: Camera, middle: Point, radius: F64) -> List<Point> {
-  spread(41).map(share => eye.project(middle + Point.at_angle(share * tau) * radius))
-}
-
-fn draw_guides(pen: Pen, eye: Camera, play: Session) {
-  (feet, mark, aim) =
-    (Point.from_spot(play.run.spot), Point.from_spot(play.run.mark), Point.from_spot(play.aim()))
-  color = if aim == mark { vermilion } else { "#6f6b66" }
-
-  // The pale middle lets the mark show on dark ink too.
-  outline = ring(eye, mark, units(mark_radius))
-  fill_shape(pen, outline, "rgb(255 253 247 / 0.6)")
-  pen.set_line_dash([7, 8])
-  stroke_path(pen, outline, 2.0, color)
-  pen.set_line_dash([0, 11])
-  stroke_path(pen, [eye.project(aim), eye.project(feet)], 3.0, "rgb(199 56 42 / 0.45)")
-  pen.set_line_dash(List<Int>())
-  fill_shape(pen, ring(eye, aim, 7.0), vermilion)
-
-  // A ring closes on the jumper's feet, and turns red when it's time to spring.
-  if play.run.jumper.is_airborne() { return }
-  nearness = min(F64(play.run.phase) / F64(cue), 1.0)
-  closing = ring(eye, feet, mix(230.0, 30.0, nearness))
-  if nearness < 1.0 {
-    stroke_path(pen, closing, 2.0, ink_at(0.4 * ease(nearness, 0.3, 0.9)))
-  } else {
-    stroke_path(pen, closing, 4.0, vermilion)
-  }
-}
-
 fn Stage.draw_shadows(self, pen: Pen, play: Session) {
   for rope in Rope.all {
     nearness = 1.0 - ease(units(play.run.belly(rope).height), 0.0, 200.0)
@@ -136,6 +111,14 @@ fn Stage.draw_shadows(self, pen: Pen, play: Session) {
   feet = Point.from_spot(play.run.spot)
   size = (24.0 - units(play.run.jumper.height()) / 8.0) * @eye.scale_at(feet)
   fill_oval(pen, @eye.project(feet), size, size * 0.3, ink_at(0.2))
+}
+
+fn Stage.draw_spray(self, pen: Pen) {
+  for drop in @spray.drops {
+    radius = drop.radius * @eye.scale_at(drop.at.place)
+    middle = @eye.project(drop.at.place, height: drop.at.height)
+    fill_oval(pen, middle, radius, radius * (1.0 + 2.0 * drop.climb.abs()), drawing.ink)
+  }
 }
 
 fn Stage.draw_rope(self, pen: Pen, play: Session, rope: Rope) {
