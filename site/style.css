@@ -162,7 +162,7 @@ main {
 .hung footer { animation: appear 0.6s }
 .label h2 { margin: 0 0 0.25rem; font-size: 1.5rem; font-style: italic; font-weight: 400 }
 .label p { margin: 0 }
-.craft { color: var(--dim) }
+.craft, .best { color: var(--dim) }
 
 @media (max-height: 500px) and (orientation: landscape) {
   .gallery { grid-template: minmax(0, 1fr) / minmax(0, 1fr) 17rem; font-size: 0.9rem }

@@ -1,9 +1,21 @@
 // The finished painting, hung on a wall.
 import browser
 import extra/zoomable { Zoomable }
+import widgets/toasts
 import ./area { Area }
 import ./play
 import ./tally
+
+fn save_picture() {
+  name = "{play.current.land.title}.png"
+  canvas = document.element("canvas#painting")
+  picture = await canvas.blob("image/png") else {
+    toasts.show("This browser couldn't make a file of the painting.", kind: :error)
+    return
+  }
+
+  Files.download(File([picture], name, type: "image/png"))
+}
 
 // This is laid out unseen while the view rises, so that the camera can end exactly where it hangs.
 pub view Gallery(frame: Area) {
@@ -31,6 +43,9 @@ pub view Gallery(frame: Area) {
         <h2>{@title}</h2>
         <p class="contents">{@contents}</p>
         <p class="craft">{tally.craft(play.current.run.strokes)}</p>
+        <p class="best">
+          "Your longest run: {play.longest_run.value.with_noun("stroke", "strokes")}"
+        </p>
       </div>
       <div class="row">
         <button
@@ -41,7 +56,9 @@ pub view Gallery(frame: Area) {
           "Jump again"
         </button>
         <button on.click={play.begin(play.random_seed())}>"New landscape"</button>
+        <button on.click={await save_picture()}>"Save picture"</button>
       </div>
     </footer>
+    <toasts.ToastList/>
   </section>
 }

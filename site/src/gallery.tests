@@ -1,4 +1,4 @@
-import test_tabs { BrowserTab, TestColor, css, wait }
+import test_tabs { BrowserTab, TestColor, becomes_true, css, wait }
 import ./helpers { first_mark, open_game, stage, text_of }
 import ./ink/brush { Dab }
 import ./ink/framing
@@ -116,4 +116,40 @@ test "presses after a trip change nothing, and don't skip the painting" {
 
   tab.press("space")
   expect text_of(tab, ".count") == "0 strokes"
+}
+
+fn paint_one_mountain(tab: BrowserTab) {
+  tab.press("space")
+  wait(5600ms)
+}
+
+test "the longest run is kept, and a shorter one doesn't replace it" {
+  set_time_limit(2m)
+  (before, after, said) = each(("0", "1", "1 stroke"), ("12", "12", "12 strokes"))
+  tab = open_game()
+  tab.store(:local, "longest-run", before)
+  paint_one_mountain(tab)
+  expect text_of(tab, ".best") == "Your longest run: {said}"
+  expect tab.stored(:local, "longest-run") == after
+}
+
+test "the painting fits a phone, can be saved, and gives way to a new landscape" {
+  set_time_limit(2m)
+  tab = open_game()
+  paint_one_mountain(tab)
+  for (width, height) in [(360, 640), (740, 360)] {
+    tab.resize(width, height)
+    for box in tab.bounding_boxes(css("#painting, .label, footer button")) {
+      expect box.x >= 0.0 and box.x + box.width <= F64(width)
+      expect box.y >= 0.0 and box.y + box.height <= F64(height)
+    }
+  }
+
+  tab.click("Save picture")
+  expect becomes_true(5s, () => tab.downloads().size == 1)
+  expect tab.downloads()[0].name == "Clearing Rain over Wild Goose Lake.png"
+  expect tab.downloads()[0].body[1..4] == "PNG".bytes
+
+  tab.click("New landscape")
+  expect tab.address() != "/?landscape=2" and text_of(tab, ".count") == "0 strokes"
 }

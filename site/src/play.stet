@@ -2,6 +2,7 @@
 import browser
 import page
 import router
+import storage
 import ./area { Area }
 import ./land/landscape { Seed, last_seed }
 import ./scene/camera
@@ -25,6 +26,8 @@ var paper = Sheet()
 // The part of the paper that's kept, once the jumper has fallen.
 pub var frame: Area? = none
 pub live is_hung = ending.rise(@current) == 1.0
+
+pub live longest_run = storage.slot("longest-run", 0, shows_notice: false)
 
 // Where the mouse is on the screen. The paper moves beneath it, so it aims afresh in each frame.
 var mouse: Point? = none
@@ -137,6 +140,8 @@ fn advance_scene(ms: F64) {
 
   kept = @frame else {
     @frame = @paper.finish(@current.land, @current.run)
+    count = @current.run.strokes.size
+    @longest_run.change(it => it = max(it, count))
     return
   }
 
