@@ -128,6 +128,7 @@ main {
 }
 
 .hint:empty { display: none }
+.sound { position: absolute; right: 0.75rem; bottom: 1.2rem; background: var(--paper); color: var(--ink) }
 
 /* The finished painting */
 

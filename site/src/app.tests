@@ -89,3 +89,15 @@ test "a key that's still held doesn't end a pause by repeating" {
   tab.key_repeat("space")
   expect text_of(tab, ".hint") == "Paused. Press to carry on."
 }
+
+test "the sound stays off through a jump and a reload" {
+  tab = open_game()
+  expect tab.attribute("Sound", "aria-pressed") == "true"
+  tab.click("Sound")
+  tab.press("space")
+  wait(800ms)
+  expect text_of(tab, ".count") == "1 stroke"
+  tab.reload()
+  tab.click("Step in")
+  expect tab.attribute("Sound", "aria-pressed") == "false"
+}

@@ -1,6 +1,7 @@
 // What's written over the game while it's being played.
 import ./ink/strokes { Finish }
 import ./play
+import ./speaker { SoundButton }
 import ./rules/tempo { Subject, subject_at }
 
 table verdict(finish: Finish, is_on_mark: Bool) -> Str {
@@ -36,6 +37,7 @@ pub view Hud() {
     </ol>
   </header>
   <Hint/>
+  <SoundButton/>
 }
 
 view Hint() {

@@ -11,6 +11,8 @@ import ./point { Point }
 import ./scene/drawing { Pen }
 import ./scene/sheet { Sheet }
 import ./scene/stage { Stage }
+import ./speaker
+import ./tune { Heard }
 import ./session { Session, longest_step_ms }
 
 const demo_beats = 60
@@ -46,6 +48,7 @@ pub fn requested_seed() -> Seed {
 }
 
 pub fn begin(seed: Seed) {
+  speaker.wake()
   @is_demo = false
   @screen = window_size()
   router.replace("?landscape={seed}")
@@ -62,8 +65,11 @@ fn lay_out(take fresh: Session) {
 
 // Presses call this too, so that they count from when they happened and not from the next frame.
 fn play_until(time: F64) {
+  heard = Heard(@current.run)
   @current.advance(time - @played_until)
   @played_until = max(time, @played_until)
+  if @is_demo { return }
+  for sound in tune.sounds_since(heard, @current.run) { speaker.play(sound) }
 }
 
 pub fn point(event: PointerEvent) {
