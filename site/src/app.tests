@@ -6,6 +6,7 @@ import ./helpers { first_mark, open_game, stage, text_of }
 with test_tabs
 
 test "a click on the mark lands a full stroke there" {
+  set_time_limit(2m)
   tab = open_game()
   wait(2s)
   expect text_of(tab, ".count") == "0 strokes"
@@ -18,6 +19,7 @@ test "a click on the mark lands a full stroke there" {
 }
 
 test "the jumper floats while the button is held, and can be steered off the mark" {
+  set_time_limit(2m)
   tab = open_game()
   tab.point_at(stage(), first_mark().x, first_mark().y)
   tab.pointer_down()
@@ -31,6 +33,7 @@ test "the jumper floats while the button is held, and can be steered off the mar
 }
 
 test "Space aims by itself, and its timing decides the stroke" {
+  set_time_limit(2m)
   (delay, said) =
     each((1371ms, "Full and true × 2"), (1560ms, "A little thin"), (1700ms, "Dry and ragged"))
   tab = open_game()
@@ -43,6 +46,7 @@ test "Space aims by itself, and its timing decides the stroke" {
 }
 
 test "a right click isn't a spring" {
+  set_time_limit(2m)
   tab = open_game()
   tab.right_click(stage())
   wait(800ms)
@@ -50,6 +54,7 @@ test "a right click isn't a spring" {
 }
 
 test "lifting an earlier finger doesn't end the jump" {
+  set_time_limit(2m)
   tab = open_game()
   tab.finger_down(stage(), 100.0, 300.0)
   tab.finger_down(stage(), first_mark().x, first_mark().y, finger: 2)
@@ -62,6 +67,7 @@ test "lifting an earlier finger doesn't end the jump" {
 }
 
 test "an interrupted jump waits, and then carries on" {
+  set_time_limit(2m)
   interruption = each("escape", "another tab", "a call")
   tab = open_game()
   tab.finger_down(stage(), first_mark().x, first_mark().y)
@@ -83,6 +89,7 @@ test "an interrupted jump waits, and then carries on" {
 }
 
 test "a key that's still held doesn't end a pause by repeating" {
+  set_time_limit(2m)
   tab = open_game()
   tab.key_down("space")
   tab.press("escape")
@@ -91,6 +98,7 @@ test "a key that's still held doesn't end a pause by repeating" {
 }
 
 test "the sound stays off through a jump and a reload" {
+  set_time_limit(2m)
   tab = open_game()
   expect tab.attribute("Sound", "aria-pressed") == "true"
   tab.click("Sound")

@@ -13,7 +13,7 @@ pub fn open_game() -> BrowserTab {
   tab.set_frame_rate(12)
   tab.visit("/?landscape=2")
   tab.click("Step in")
-  wait(200ms)
+  wait(400ms)
   tab
 }
 

@@ -16,6 +16,7 @@ import ./tune { Heard }
 import ./session { Session, longest_step_ms }
 
 const demo_beats = 60
+const double_click_ms = 350.0
 
 var screen = window_size()
 
@@ -40,6 +41,7 @@ var holder: Control? = none
 
 // The time, on the frames' clock, that the game has been played up to.
 var played_until = 0.0
+var begun_at = 0.0
 
 pub fn random_seed() -> Seed { 1 + Random.below(last_seed) }
 
@@ -50,6 +52,7 @@ pub fn requested_seed() -> Seed {
 pub fn begin(seed: Seed) {
   speaker.wake()
   @is_demo = false
+  @begun_at = @played_until
   @screen = window_size()
   router.replace("?landscape={seed}")
   lay_out(Session(seed))
@@ -80,7 +83,8 @@ pub fn point(event: PointerEvent) {
 }
 
 pub fn press(control: Control, time: F64) {
-  if @is_demo { return }
+  // The second half of a double click on "Step in" shouldn't be the first jump.
+  if @is_demo or (control != :space and time < @begun_at + double_click_ms) { return }
   play_until(time)
   if control == :space {
     @mouse = none
@@ -133,7 +137,11 @@ pub fn animate(canvas: HTMLCanvasElement) {
 }
 
 fn demonstrate_until(time: F64) {
-  if Window.matches_media("(prefers-reduced-motion: reduce)") { return }
+  if Window.matches_media("(prefers-reduced-motion: reduce)") {
+    @played_until = time
+    return
+  }
+
   if @current.run.beat >= demo_beats { lay_out(Session(random_seed())) }
   @current.demonstrate()
   play_until(time)

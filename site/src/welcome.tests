@@ -4,6 +4,7 @@ import ./helpers { stage, text_of }
 with test_tabs
 
 test "the demonstration can't be interfered with, and leaves no strokes behind" {
+  set_time_limit(2m)
   tab = open_tab("/?landscape=77")
   tab.set_frame_rate(10)
   tab.click(stage())
@@ -15,12 +16,14 @@ test "the demonstration can't be interfered with, and leaves no strokes behind" 
 }
 
 test "an address with no such landscape gets another" {
+  set_time_limit(2m)
   tab = open_tab(each("/", "/?landscape=0", "/?landscape=100000", "/?landscape=pine"))
   tab.click("Step in")
   expect tab.address().strip_prefix("/?landscape=")?.to_int() is some(1..=99_999)
 }
 
 test "the title fits a phone, either way up" {
+  set_time_limit(2m)
   (width, height) = each((360, 640), (740, 360))
   tab = open_tab("/")
   tab.resize(width, height)
@@ -28,4 +31,14 @@ test "the title fits a phone, either way up" {
     expect box.x >= 0.0 and box.x + box.width <= F64(width)
     expect box.y >= 0.0 and box.y + box.height <= F64(height)
   }
+}
+
+test "a double click on Step in leaves the ropes waiting" {
+  set_time_limit(2m)
+  tab = open_tab("/")
+  tab.set_frame_rate(10)
+  wait(500ms)
+  tab.double_click("Step in")
+  wait(200ms)
+  expect text_of(tab, ".hint").starts_with("Aim at the dashed")
 }

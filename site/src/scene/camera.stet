@@ -38,6 +38,17 @@ pub fn Camera.toward(self, goal: Camera, share: F64) -> Camera {
   }
 }
 
+// Slides just far enough that someone standing here is well inside the screen.
+pub fn Camera.keep_in_view(edit self, feet: Point, screen: Point) {
+  pixel = @project(feet)
+  allowed = Point(
+    pixel.x.clamp(screen.x * 0.08, screen.x * 0.92),
+    pixel.y.clamp(screen.y * 0.25, screen.y * 0.88),
+  )
+
+  if allowed != pixel { @focus += feet - @place_at(allowed) }
+}
+
 // A view from straight above, in which the paper's `frame` fills the screen's `opening`.
 pub fn overhead(frame: Area, opening: Area) -> Camera {
   Camera {

@@ -38,6 +38,7 @@ pub fn Stage.new(play: Session, screen: Point) -> Stage {
 pub fn Stage.advance(edit self, play: Session, screen: Point, ms: F64) {
   if ending.rise(play) > 0.0 { return }
   @eye = @eye.toward(camera.following(play, screen), 1.0 - (-ms / (play.beat_ms() * 0.22)).exp())
+  @eye.keep_in_view(Point.from_spot(play.run.spot), screen)
   @pair.keep_up(play.run, ms)
   @spray.advance(ms)
   if play.stage is :waiting | :jumping { @spray.drip(@pair, play.run, ms) }
