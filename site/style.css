@@ -86,7 +86,7 @@ main {
   display: flex;
   justify-content: space-between;
   align-items: baseline;
-  padding: 1rem clamp(1rem, 3vw, 2rem) 2.5rem;
+  padding: 1rem clamp(1rem, 3vw, 2rem) min(5rem, 9vh);
   background: linear-gradient(rgb(248 245 237 / 0.92) 45%, transparent);
   white-space: nowrap;
   pointer-events: none;
@@ -150,6 +150,11 @@ main {
 .hung .mount { box-shadow: 0 0 0 1px #8a7a58, 0 0 0 9px var(--silk), 0 14px 36px 8px rgb(0 0 0 / 0.45) }
 .mount canvas { display: block; width: 100% }
 
+/* The zoom buttons lie over the painting, so they only show when they're wanted. A finger pinches. */
+.mount:not(:hover, :focus-within) button { opacity: 0 }
+
+.gallery footer button:not(.primary) { border: 1px solid #6d675c }
+
 .gallery footer {
   display: flex;
   flex-wrap: wrap;
@@ -164,6 +169,11 @@ main {
 .label h2 { margin: 0 0 0.25rem; font-size: 1.5rem; font-style: italic; font-weight: 400 }
 .label p { margin: 0 }
 .craft, .best { color: var(--dim) }
+
+@media (max-width: 460px) {
+  .gallery footer .row { flex: 1 1 100%; gap: 0.45rem }
+  .gallery footer button { flex: auto; padding-inline: 0.4rem; font-size: 0.9rem }
+}
 
 @media (max-height: 500px) and (orientation: landscape) {
   .gallery { grid-template: minmax(0, 1fr) / minmax(0, 1fr) 17rem; font-size: 0.9rem }

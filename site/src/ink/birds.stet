@@ -3,14 +3,15 @@ import math { tau }
 import ../point { Point, mix }
 import ./brush { Brush, curve, sliver }
 
-const birds_in_a_flight = 4
-
-pub fn paint(edit brush: Brush) {
+// The flights grow as the run goes on, until they make a storm.
+pub fn paint(edit brush: Brush, earlier_flights: Int) {
+  followers = min(2 + earlier_flights / 2, 9)
   bank = brush.dice.wobble(0.45)
   bird(edit brush, Point {}, brush.dice.between(13.0, 19.0), bank)
-  for _ in 1..birds_in_a_flight {
-    place = Point.at_angle(brush.dice.between(0.0, tau)) * brush.dice.between(26.0, 70.0)
-    bird(edit brush, place, brush.dice.between(6.0, 12.0), bank + brush.dice.wobble(0.3))
+  for _ in 0..followers {
+    place = Point.at_angle(brush.dice.between(0.0, tau))
+      * brush.dice.between(26.0, 55.0 + 9.0 * F64(followers))
+    bird(edit brush, place, brush.dice.between(5.0, 12.0), bank + brush.dice.wobble(0.3))
   }
 }
 

@@ -5,6 +5,7 @@ import ../point { Point, ease }
 import ../rules/game { Stroke }
 import ../rules/jumper { Lift }
 import ./brush { Brush, Dab }
+import ../rules/tempo { Subject }
 import ./birds
 import ./mountain
 import ./pine
@@ -33,7 +34,7 @@ pub fn dabs(land: Landscape, beat: Int, stroke: Stroke) -> List<Dab> {
     :mountain(shape) => mountain.paint(edit loaded, shape)
     :pine(height) => pine.paint(edit loaded, height)
     :rooftop(building, size) => rooftop.paint(edit loaded, building, size)
-    :birds => birds.paint(edit loaded)
+    :birds => birds.paint(edit loaded, beat - Subject.birds.first_beat)
   }
 
   loaded.dabs.map(dab => dab.moved_by(Point.from_spot(stroke.spot)))

@@ -24,12 +24,10 @@ fn expect_stops_within_reach(seed: Seed) {
   }
 }
 
-test "someone who lands on every mark paints the picture as it was planned" (seed: Seed) {
-  expect_stops_within_reach(seed)
-}
-
-test "that holds for the seeds whose groves are furthest apart" {
-  expect_stops_within_reach(each(18_535, 33_048, 42_179, 54_033, 62_104, 94_749))
+// Only a few seeds in 100,000 come near the limit, so this tries them all.
+test "someone who lands on every mark paints the picture as it was planned" {
+  set_time_limit(5m)
+  for seed in 1..=last_seed { expect_stops_within_reach(seed) }
 }
 
 test "a seed always gives the same landscape, and the next seed gives another" {

@@ -78,9 +78,9 @@ const gorge = Layout {
   groves: [
     Grove { mountain: 7, from: 0.6, to: -0.4, count: 6, height: 250.0 },
     Grove { mountain: 4, from: 0.1, to: -0.45, count: 4, height: 110.0 },
-    Grove { mountain: 5, from: 0.25, to: -0.15, count: 3, height: 115.0 },
+    Grove { mountain: 5, from: 0.1, to: -0.27, count: 3, height: 115.0 },
   ],
-  street: (Point(1130.0, 1090.0), Point(470.0, 1060.0)),
+  street: (Point(1150.0, 1100.0), Point(470.0, 1060.0)),
   moorings: (Point(330.0, 1200.0), Point(850.0, 1290.0)),
   sky: (Point(950.0, 90.0), Point(1750.0, 360.0)),
 }

@@ -65,7 +65,7 @@ pub fn following(play: Session, screen: Point) -> Camera {
   (from, to) = (Point.from_spot(play.foothold), Point.from_spot(play.run.mark))
   gap = to - from
   to_fit = min(screen.x / max(gap.x.abs() + 330.0, 600.0), screen.y / (gap.y.abs() * 0.8 + 480.0))
-  to_suit = (screen.x * screen.y).sqrt() / (480.0 + play.beat_ms() * 0.42)
+  to_suit = (screen.x * screen.y).sqrt() / (640.0 + play.beat_ms() * 0.3)
   Camera {
     focus: from.toward(to, 0.5),
     anchor: Point(screen.x * 0.5, screen.y * 0.6),

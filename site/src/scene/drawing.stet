@@ -9,6 +9,7 @@ pub const paper = "#f8f5ed"
 pub const ink = "#14161b"
 pub const vermilion = "#c7382a"
 
+pub fn paper_at(opacity: F64) -> Text { "rgb(248 245 237 / {opacity.to_fixed(3)})" }
 pub fn ink_at(tone: F64) -> Text { "rgb(20 22 27 / {tone.to_fixed(3)})" }
 
 pub fn pen_for(canvas: HTMLCanvasElement) -> Pen {

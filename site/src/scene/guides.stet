@@ -7,7 +7,7 @@ import ../rules/ropes
 import ../rules/tempo { cue }
 import ../session { Session }
 import ./camera { Camera }
-import ./drawing { Pen, fill_shape, ink_at, stroke_path, vermilion }
+import ./drawing { Pen, fill_shape, ink_at, paper_at, stroke_path, vermilion }
 
 fn ring(eye: Camera, middle: Point, radius: F64) -> List<Point> {
   spread(41).map(share => eye.project(middle + Point.at_angle(share * tau) * radius))
@@ -40,8 +40,10 @@ pub fn draw_mark(pen: Pen, eye: Camera, play: Session) {
 fn draw_cue(pen: Pen, eye: Camera, play: Session) {
   nearness = min(F64(play.run.phase) / F64(cue), 1.0)
   closing = ring(eye, Point.from_spot(play.run.spot), mix(230.0, 30.0, nearness))
+  strength = 0.7 * ease(nearness, 0.25, 0.8)
+  stroke_path(pen, closing, 6.0, paper_at(strength))
   if nearness < 1.0 {
-    stroke_path(pen, closing, 2.0, ink_at(0.45 * ease(nearness, 0.3, 0.9)))
+    stroke_path(pen, closing, 2.0, ink_at(strength))
   } else {
     stroke_path(pen, closing, 4.0, vermilion)
   }

@@ -13,12 +13,12 @@ pub fn seal() -> HTMLCanvasElement {
   pen.scale(density, density)
   pen.translate(seal_size / 2.0, seal_size / 2.0)
   pen.stroke_style = vermilion
-  pen.line_width = 6
+  pen.line_width = 8
   pen.round_rect(-74, -74, 148, 148, 12)
   pen.stroke()
 
   // Rubbing a thin body out of a fat one leaves its outline.
-  draw_body(pen, 9.0)
+  draw_body(pen, 11.0)
   pen.global_composite_operation = :destination_out
   draw_body(pen, 0.0)
 

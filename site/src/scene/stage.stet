@@ -128,7 +128,7 @@ fn Stage.draw_rope(self, pen: Pen, play: Session, rope: Rope) {
   width = 4.5 * @eye.scale_at(@pair.middle)
 
   // The pale edge keeps a black rope in sight over a black mountain.
-  stroke_path(pen, path, width + 3.0, "rgb(248 245 237 / 0.75)")
+  stroke_path(pen, path, width + 3.0, drawing.paper_at(0.75))
   stroke_path(pen, path, width, drawing.ink)
 }
 
