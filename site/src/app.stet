@@ -1,9 +1,8 @@
+import browser
 import ./gallery { Gallery }
 import ./hud { Hud }
 import ./play
 import ./welcome { Welcome }
-
-import browser
 
 fn key_down(event: KeyEvent) {
   match event.key {

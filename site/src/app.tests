@@ -1,10 +1,10 @@
 // In these tests the first rope passes at 378 ms, a tap lands at 604 ms, the next cue is at 1,371
 // ms and the second rope passes at 1,738 ms.
 import test_tabs { TestColor, wait }
+import ./helpers { first_mark, open_game, stage, text_of }
 import ./point { Point }
 import ./scene/camera
 import ./session { Session }
-import ./helpers { first_mark, open_game, stage, text_of }
 
 with test_tabs
 

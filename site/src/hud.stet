@@ -1,8 +1,8 @@
 // What's written over the game while it's being played.
 import ./ink/strokes { Finish }
 import ./play
-import ./speaker { SoundButton }
 import ./rules/tempo { Subject, subject_at }
+import ./speaker { SoundButton }
 
 table verdict(finish: Finish, is_on_mark: Bool) -> Str {
   :full | true  => "Full and true"
@@ -41,12 +41,12 @@ pub view Hud() {
 }
 
 view Hint() {
-  live stage = play.current.stage
+  live status = play.current.status
   live is_learning = play.current.run.strokes.size < 4
   live is_airborne = play.current.run.jumper.is_airborne()
 
   <p class="hint">
-    match @stage {
+    match @status {
       :waiting => "Aim at the dashed mark. Press to spring, and let go to come down."
       :paused => "Paused. Press to carry on."
       :jumping if @is_learning and @is_airborne => "Let go to come down."

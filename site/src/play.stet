@@ -5,15 +5,15 @@ import router
 import storage
 import ./area { Area }
 import ./land/landscape { Seed, last_seed }
-import ./scene/camera
-import ./scene/ending
 import ./point { Point }
+import ./scene/camera
 import ./scene/drawing { Pen }
+import ./scene/ending
 import ./scene/sheet { Sheet }
 import ./scene/stage { Stage }
+import ./session { Session, longest_step_ms }
 import ./speaker
 import ./tune { Heard }
-import ./session { Session, longest_step_ms }
 
 const demo_beats = 60
 const double_click_ms = 350.0

@@ -17,12 +17,12 @@ const pull_of_mark = units(mark_radius) * 1.4
 // From this phase on, even a tap stays up until the rope has passed.
 const first_phase_to_clear = 600
 
-pub type Stage = waiting | jumping | paused | tripped
+pub type Status = waiting | jumping | paused | tripped
 
 pub type Session {
   pub readonly land: Landscape,
   pub readonly run: Game,
-  pub readonly stage: Stage = :waiting,
+  pub readonly status: Status = :waiting,
   // Where the jumper last stood.
   pub readonly foothold: Spot,
   pub readonly ms_since_trip: F64 = 0.0,
@@ -41,7 +41,7 @@ pub fn Session.new(seed: Seed) -> Session {
 pub fn Session.under_way(seed: Seed) -> Session {
   var session = Session(seed)
   for _ in 0..14 { jump_to_mark(edit session.run) }
-  Session { ..session, stage: :jumping, foothold: session.run.spot }
+  Session { ..session, status: :jumping, foothold: session.run.spot }
 }
 
 // Works the button as a good player would.
@@ -58,26 +58,26 @@ pub fn Session.aim(self) -> Spot {
 }
 
 pub fn Session.press(edit self) {
-  if @stage == :tripped { return }
+  if @status == :tripped { return }
 
   // The press that ends a pause is only a spring if the jumper needs one.
-  if @stage != :paused or @run.phase >= first_phase_to_clear { @run.press() }
-  @stage = :jumping
+  if @status != :paused or @run.phase >= first_phase_to_clear { @run.press() }
+  @status = :jumping
 }
 
 // A jumper who is paused while floating goes on floating, on the press that ends the pause.
 pub fn Session.release(edit self) {
-  if @stage == :jumping { @run.release() }
+  if @status == :jumping { @run.release() }
 }
 
 pub fn Session.pause(edit self) {
-  if @stage == :jumping { @stage = :paused }
+  if @status == :jumping { @status = :paused }
 }
 
 pub fn Session.advance(edit self, elapsed_ms: F64) {
   ms = elapsed_ms.clamp(0.0, longest_step_ms)
-  if @stage == :tripped { @ms_since_trip += ms }
-  if @stage != :jumping { return }
+  if @status == :tripped { @ms_since_trip += ms }
+  if @status != :jumping { return }
 
   @spare_ms += ms
   while @spare_ms >= @tick_ms() and not @run.is_over {
@@ -86,7 +86,7 @@ pub fn Session.advance(edit self, elapsed_ms: F64) {
     if not @run.jumper.is_airborne() { @foothold = @run.spot }
   }
 
-  if @run.is_over { @stage = :tripped }
+  if @run.is_over { @status = :tripped }
 }
 
 pub fn Session.beat_ms(self) -> F64 { F64(tempo.beat_ms(@run.beat)) }

@@ -20,7 +20,7 @@ test "however long the first press is held, it paints one full mountain" {
   pass(edit session, held_ms)
   session.release()
   pass(edit session, 3000)
-  expect session.stage == :tripped and session.run.strokes.size == 1 and session.streak() == 1
+  expect session.status == :tripped and session.run.strokes.size == 1 and session.streak() == 1
 }
 
 // The first rope takes 270 ticks of 1.4 ms, and the second 1,360 ms more.
@@ -30,16 +30,16 @@ test "the second rope comes at 1,738 ms, at any frame rate" {
   tap(edit session)
   pass(edit session, 1700, step: step)
   session.advance(37.0)
-  expect session.stage == :jumping
+  expect session.status == :jumping
   session.advance(2.0)
-  expect session.stage == :tripped
+  expect session.status == :tripped
 }
 
 test "a stall doesn't bring a rope round unseen" {
   var session = Session(1)
   tap(edit session)
   session.advance(60_000.0)
-  expect session.stage == :jumping and session.run.beat == 0
+  expect session.status == :jumping and session.run.beat == 0
 }
 
 test "the press that ends a pause only springs if the rope is near" {
@@ -51,7 +51,7 @@ test "the press that ends a pause only springs if the rope is near" {
   pass(edit session, 9000)
   tap(edit session)
   pass(edit session, 200)
-  expect session.stage == :jumping and session.run.jumper.is_airborne() == springs
+  expect session.status == :jumping and session.run.jumper.is_airborne() == springs
 }
 
 test "letting go during a pause doesn't drop a floating jumper" {

@@ -4,9 +4,9 @@ import ../land/landscape { Landscape }
 import ../point { Point, ease }
 import ../rules/game { Stroke }
 import ../rules/jumper { Lift }
-import ./brush { Brush, Dab }
 import ../rules/tempo { Subject }
 import ./birds
+import ./brush { Brush, Dab }
 import ./mountain
 import ./pine
 import ./rooftop

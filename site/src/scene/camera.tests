@@ -11,7 +11,7 @@ test "the mark, the jumper and the top of the ropes are all in view" (seed: Seed
   while play.run.beat < 40 {
     play.demonstrate()
     play.advance(100.0)
-    expect play.stage == :jumping
+    expect play.status == :jumping
     for screen in [Point(1280.0, 800.0), Point(360.0, 740.0), Point(800.0, 340.0)] {
       eye = following(play, screen)
       (feet, mark) = (Point.from_spot(play.run.spot), Point.from_spot(play.run.mark))

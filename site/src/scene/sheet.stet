@@ -2,15 +2,15 @@
 // strokes and the signature.
 import browser
 import ../area { Area }
-import ../point { Point }
-import ./signature
 import ../chance { Dice }
 import ../ink/brush { Dab }
 import ../ink/framing { seal_size, whole_paper }
 import ../ink/strokes
 import ../land/landscape { Landscape }
+import ../point { Point }
 import ../rules/game { Game, Stroke }
 import ./drawing { Pen, ink_at, trace_path }
+import ./signature
 
 // This keeps the canvas under the 16 million pixels that some phones allow.
 pub const pixels_per_unit = 1.2

@@ -1,7 +1,6 @@
 // Draws one frame: the paper, what's marked on it for the moment, and the people and ropes above.
 import browser
 import ../area { Area }
-import ./ending
 import ../ink/framing { whole_paper }
 import ../point { Point, ease, mix, spread, units }
 import ../rules/game { mark_radius }
@@ -9,12 +8,13 @@ import ../rules/ropes { Rope }
 import ../rules/tempo { cue }
 import ../session { Session }
 import ./camera { Camera }
+import ./drawing { Pen, fill_oval, fill_shape, ink_at, stroke_path, vermilion }
+import ./ending
 import ./figures
 import ./guides
-import ./spray { Spray }
-import ./drawing { Pen, fill_oval, fill_shape, ink_at, stroke_path, vermilion }
 import ./poses
 import ./sheet { Sheet, pixels_per_unit }
+import ./spray { Spray }
 import ./turners { Turners }
 
 const strip_height = 2
@@ -41,7 +41,7 @@ pub fn Stage.advance(edit self, play: Session, screen: Point, ms: F64) {
   @eye.keep_in_view(Point.from_spot(play.run.spot), screen)
   @pair.keep_up(play.run, ms)
   @spray.advance(ms)
-  if play.stage is :waiting | :jumping { @spray.drip(@pair, play.run, ms) }
+  if play.status is :waiting | :jumping { @spray.drip(@pair, play.run, ms) }
   if play.run.strokes.size > @strokes_seen {
     @spray.splash(Point.from_spot(play.run.strokes[@strokes_seen].spot), play.beat_ms() / 1400.0)
     @strokes_seen += 1
@@ -65,7 +65,7 @@ pub fn Stage.draw_wall(self, pen: Pen, play: Session, frame: Area, screen: Point
 
 pub fn Stage.draw(self, pen: Pen, play: Session, paper: Sheet, screen: Point) {
   draw_paper(pen, @eye, paper, screen)
-  if play.stage != :tripped { guides.draw_underfoot(pen, @eye, play) }
+  if play.status != :tripped { guides.draw_underfoot(pen, @eye, play) }
   pen.global_alpha = 1.0 - ease(ending.rise(play), 0.1, 0.6)
   @draw_shadows(pen, play)
 
@@ -73,10 +73,10 @@ pub fn Stage.draw(self, pen: Pen, play: Session, paper: Sheet, screen: Point) {
   if are_ropes_in_front { @draw_jumper(pen, play) }
   for rope in Rope.all { @draw_rope(pen, play, rope) }
   for side in [-1.0, 1.0] { figures.draw_turner(pen, @eye, @pair, play.run, side) }
-  if play.stage != :tripped { guides.draw_mark(pen, @eye, play) }
+  if play.status != :tripped { guides.draw_mark(pen, @eye, play) }
   if not are_ropes_in_front { @draw_jumper(pen, play) }
   @draw_spray(pen)
-  if play.stage == :tripped and ending.fall(play) == 0.0 { guides.draw_snag(pen, @eye, play) }
+  if play.status == :tripped and ending.fall(play) == 0.0 { guides.draw_snag(pen, @eye, play) }
   pen.global_alpha = 1
 }
 
