@@ -3,7 +3,7 @@ import ../chance { Dice }
 import ../land/landscape { Landscape }
 import ../point { Point, ease }
 import ../rules/game { Stroke }
-import ../rules/jumper { Lift }
+import ../rules/jumper { Lift, full_lift }
 import ../rules/tempo { Subject }
 import ./birds
 import ./brush { Brush, Dab }
@@ -17,6 +17,10 @@ const least_for_thin = 450
 pub type Finish = full | thin | dry
 
 pub fn finish(clearance: Lift) -> Finish {
+  // reachable.stet shows that a tap on the cue gets this far up.
+  claim if clearance >= full_lift * 4 / 5 { result == :full }
+  claim if clearance <= full_lift / 4 { result == :dry }
+
   if clearance >= least_for_full {
     :full
   } else if clearance >= least_for_thin {

@@ -70,6 +70,18 @@ pub fn Game.tick(edit self, aim: Spot) {
   claim every i in (old @strokes.size)..@strokes.size { @strokes[i].spot == @spot }
   claim if @strokes.size > old @strokes.size { @is_over or not @jumper.is_airborne() }
 
+  // A stroke is on the mark just if it's inside the ring that was showing during its jump.
+  claim every i in (old @strokes.size)..@strokes.size {
+    @strokes[i].is_on_mark == (squared_distance(@spot, old @mark) <= mark_radius * mark_radius)
+  }
+
+  // A rope's clearance is how far up the jumper was as it passed, and stays so on the way to the
+  // paper.
+  claim if @beat > old @beat and not @is_over { clearance_of(self, old @beat) == @jumper.lift }
+  claim every rope in 0..(old @strokes.size + old @carried.size) {
+    clearance_of(self, rope) == clearance_of(old self, rope)
+  }
+
   // No rope goes through the jumper unnoticed. If the run goes on, the rope was beneath their feet.
   claim if @phase == 0 and not @is_over {
     @belly(ropes.coming_down(old @beat)).height < @jumper.height()
@@ -78,6 +90,17 @@ pub fn Game.tick(edit self, aim: Spot) {
   if @is_over { return }
   @move_jumper(aim)
   @turn_ropes()
+}
+
+// Ropes are counted from 0, as strokes are. This is none for one that hasn't been cleared.
+pub spec fn clearance_of(run: Game, rope: Int) -> Int? {
+  if 0 <= rope < run.strokes.size { return run.strokes[rope].clearance }
+  if 0 <= rope - run.strokes.size < run.carried.size { return run.carried[rope - run.strokes.size] }
+  none
+}
+
+spec fn squared_distance(from: Spot, to: Spot) -> Int {
+  (to.x - from.x) * (to.x - from.x) + (to.y - from.y) * (to.y - from.y)
 }
 
 fn Game.move_jumper(edit self, aim: Spot) {

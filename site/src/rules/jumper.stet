@@ -28,6 +28,12 @@ pub fn Jumper.is_airborne(self) -> Bool { @lift > 0 }
 // The height of the jumper's feet, in hairs.
 pub fn Jumper.height(self) -> Int { @lift * (2 * full_lift - @lift) * 62 / full_lift }
 
+// So a stroke that's judged by lift is judged by the height that the player sees.
+pub proof fn more_lift_is_never_lower(low: Jumper, high: Jumper) {
+  claim if low.lift <= high.lift { low.height() <= high.height() }
+  claim (low.height() > 0) == (low.lift > 0)
+}
+
 // A press on the way down isn't lost. If it's still held at the landing, it begins the next jump.
 pub fn Jumper.press(edit self) {
   @is_held = true

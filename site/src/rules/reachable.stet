@@ -16,6 +16,10 @@ pub fn jump_to_mark(edit run: Game) {
   claim run.spot == old run.mark
   claim run.strokes.size == old run.strokes.size + 1
   claim run.strokes[old run.strokes.size].is_on_mark
+  claim if old run.phase <= cue {
+    run.strokes[old run.strokes.size].clearance >= full_lift * 4 / 5
+  }
+
   claim terminates
 
   mark = run.mark
@@ -36,6 +40,7 @@ pub fn jump_to_mark(edit run: Game) {
     invariant (run.beat - beat) * ticks_per_beat + run.phase == sprang_at + ticks
     invariant if ticks < ticks_in_a_tap { run.mark == mark and run.strokes.size == beat }
     invariant if ticks == ticks_in_a_tap { run.strokes[beat].is_on_mark }
+    invariant if sprang_at == cue and run.beat > beat { game.clearance_of(run, beat) == 830 }
     invariant run.spot.distance_to(mark) <= max(0, (ticks_to_mark - ticks) * stride(beat + 1))
 
     run.tick(mark)
