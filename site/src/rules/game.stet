@@ -42,7 +42,7 @@ pub type Game {
 
 // A run begins on the cue, so that springing at once is perfectly timed.
 pub fn Game.new(take route: Route, start: Spot) -> Game {
-  claim result.strokes.is_empty() and not result.is_over
+  claim result.strokes.is_empty() and not result.is_over and not result.jumper.is_airborne()
 
   Game { spot: start, mark: start.toward(route.stop(0), reach(0)), route }
 }
@@ -81,6 +81,9 @@ pub fn Game.tick(edit self, aim: Spot) {
   claim every rope in 0..(old @strokes.size + old @carried.size) {
     clearance_of(self, rope) == clearance_of(old self, rope)
   }
+
+  // The mark holds still until a landing. reachable.stet takes over from there.
+  claim if @mark != old @mark { old @jumper.is_airborne() and not @jumper.is_airborne() }
 
   // No rope goes through the jumper unnoticed. If the run goes on, the rope was beneath their feet.
   claim if @phase == 0 and not @is_over {

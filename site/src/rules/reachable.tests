@@ -28,3 +28,29 @@ test "the mark is reached after any fumbled jump" (fumbles: List<(u8, u8, Spot)>
     expect not run.is_over and run.strokes.last()?.spot == mark
   }
 }
+
+// Holding the first jump for longer moves its landing through the beat.
+test "the mark that appears under a rebound is reached, even where a tap would trip" {
+  var taps_that_trip = 0
+  for held in 0..1000 by 5 {
+    var run = hardest_game()
+    run.press()
+    for _ in 0..held { run.tick(run.mark) }
+    run.release()
+    while run.jumper.motion != :falling { run.tick(run.mark) }
+    run.press()
+    while run.jumper.is_airborne() { run.tick(run.mark) }
+    expect run.jumper.motion == :springing and run.strokes.size == 1
+
+    var tapped = copy run
+    tapped.release()
+    for _ in 0..ticks_in_a_tap { tapped.tick(tapped.mark) }
+    if tapped.is_over { taps_that_trip += 1 }
+
+    mark = run.mark
+    reach_mark(edit run)
+    expect not run.is_over and run.strokes.size == 2 and run.strokes[1].spot == mark
+  }
+
+  expect taps_that_trip > 0
+}
