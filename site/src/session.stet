@@ -30,6 +30,8 @@ pub type Session {
   pointed_at: Point? = none,
   spare_ms: F64 = 0.0,
 }
+  // The page ends a run by its status, so nothing but a rope may set that.
+  claim (@status == :tripped) == @run.is_over
 
 pub fn Session.new(seed: Seed) -> Session {
   land = Landscape(seed)
@@ -57,7 +59,21 @@ pub fn Session.aim(self) -> Spot {
   if is_near { @run.mark } else { place.nearest_spot() }
 }
 
+// The button works the jumper's legs, and nothing else.
+spec fn is_only_button_changed(before: Game, after: Game) -> Bool {
+  (after.beat, after.phase, after.spot, after.mark, after.jumper.lift, after.is_over)
+      == (before.beat, before.phase, before.spot, before.mark, before.jumper.lift, before.is_over)
+    and after.strokes == before.strokes
+}
+
 pub fn Session.press(edit self) {
+  claim is_only_button_changed(old @run, @run)
+
+  // From the cue on, a standing jumper's press is always a spring, even if it ends a pause.
+  claim if not @run.is_over and old @run.jumper.motion == :standing and @run.phase >= tempo.cue {
+    @run.jumper.motion == :springing and @status == :jumping
+  }
+
   if @status == :tripped { return }
 
   // The press that ends a pause is only a spring if the jumper needs one.
@@ -67,26 +83,32 @@ pub fn Session.press(edit self) {
 
 // A jumper who is paused while floating goes on floating, on the press that ends the pause.
 pub fn Session.release(edit self) {
+  claim is_only_button_changed(old @run, @run)
+
   if @status == :jumping { @run.release() }
 }
 
 pub fn Session.pause(edit self) {
+  claim @status != :jumping and identical(@run, old @run)
+
   if @status == :jumping { @status = :paused }
 }
 
 pub fn Session.advance(edit self, elapsed_ms: F64) {
+  claim if old @status != :jumping { identical(@run, old @run) and @status == old @status }
+  claim game.keeps_strokes(old @run, @run)
+
   ms = elapsed_ms.clamp(0.0, longest_step_ms)
   if @status == :tripped { @ms_since_trip += ms }
   if @status != :jumping { return }
 
   @spare_ms += ms
-  while @spare_ms >= @tick_ms() and not @run.is_over {
+  while @spare_ms >= @tick_ms() and @status == :jumping {
     @spare_ms -= @tick_ms()
     @run.tick(@aim())
     if not @run.jumper.is_airborne() { @foothold = @run.spot }
+    if @run.is_over { @status = :tripped }
   }
-
-  if @run.is_over { @status = :tripped }
 }
 
 pub fn Session.beat_ms(self) -> F64 { F64(tempo.beat_ms(@run.beat)) }

@@ -51,12 +51,14 @@ pub fn Game.belly(self, rope: Rope) -> Belly { ropes.belly(rope, @beat, @phase) 
 
 pub fn Game.press(edit self) {
   claim identical(self, Game { ..old self, jumper: @jumper })
+  claim @jumper.lift == old @jumper.lift
 
   if not @is_over { @jumper.press() }
 }
 
 pub fn Game.release(edit self) {
   claim identical(self, Game { ..old self, jumper: @jumper })
+  claim @jumper.lift == old @jumper.lift
 
   if not @is_over { @jumper.release() }
 }
@@ -65,8 +67,7 @@ pub fn Game.tick(edit self, aim: Spot) {
   claim if old @is_over { identical(self, old self) }
 
   // No stroke is ever changed or lost, and a new one is only made where the jumper comes down.
-  claim @strokes.size >= old @strokes.size
-  claim every i, stroke in old @strokes { @strokes[i] == stroke }
+  claim keeps_strokes(old self, self)
   claim every i in (old @strokes.size)..@strokes.size { @strokes[i].spot == @spot }
   claim if @strokes.size > old @strokes.size { @is_over or not @jumper.is_airborne() }
 
@@ -90,9 +91,26 @@ pub fn Game.tick(edit self, aim: Spot) {
     @belly(ropes.coming_down(old @beat)).height < @jumper.height()
   }
 
+  // Nobody is caught who has sprung, however late, or whose soles are more than 7 units up.
+  claim if not old @is_over and old @jumper.motion is :springing | :rising { not @is_over }
+  claim if @is_over { @jumper.height() <= 7 * hairs_per_unit }
+
+  // The ropes neither skip nor wait, and the jumper only moves in a jump, and at a jump's speed.
+  claim if not old @is_over {
+    @beat * ticks_per_beat + @phase == old @beat * ticks_per_beat + old @phase + 1
+  }
+
+  claim (old @spot).distance_to(@spot) <= stride(old @beat)
+  claim if old @jumper.motion == :standing { @spot == old @spot }
+
   if @is_over { return }
   @move_jumper(aim)
   @turn_ropes()
+}
+
+pub spec fn keeps_strokes(before: Game, after: Game) -> Bool {
+  after.strokes.size >= before.strokes.size
+    and every i, stroke in before.strokes { after.strokes[i] == stroke }
 }
 
 // Ropes are counted from 0, as strokes are. This is none for one that hasn't been cleared.

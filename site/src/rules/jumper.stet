@@ -20,7 +20,7 @@ pub type Jumper {
   pub readonly is_held: Bool = false,
 }
   claim (@lift == 0) == (@motion is :standing | :springing)
-  claim if @motion == :rising { @lift < full_lift }
+  claim if @motion == :rising { push_off <= @lift < full_lift }
 
 pub fn Jumper.new() -> Jumper { Jumper {} }
 
