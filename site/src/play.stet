@@ -67,9 +67,9 @@ fn lay_out(take fresh: Session) {
 }
 
 // Presses call this too, so that they count from when they happened and not from the next frame.
-fn play_until(time: F64) {
+fn play_until(time: F64, is_drawn: Bool = true) {
   heard = Heard(@current.run)
-  @current.advance(time - @played_until)
+  @current.advance(time - @played_until, is_drawn: is_drawn)
   @played_until = max(time, @played_until)
   if @is_demo { return }
   for sound in tune.sounds_since(heard, @current.run) { speaker.play(sound) }
@@ -85,7 +85,7 @@ pub fn point(event: PointerEvent) {
 pub fn press(control: Control, time: F64) {
   // The second half of a double click on "Step in" shouldn't be the first jump.
   if @is_demo or (control != :space and time < @begun_at + double_click_ms) { return }
-  play_until(time)
+  play_until(time, is_drawn: false)
   if control == :space {
     @mouse = none
     @current.point_at(none)
@@ -97,7 +97,7 @@ pub fn press(control: Control, time: F64) {
 
 pub fn release(control: Control, time: F64) {
   if @holder != control { return }
-  play_until(time)
+  play_until(time, is_drawn: false)
   @holder = none
   @current.release()
 }

@@ -29,6 +29,8 @@ pub type Session {
   // While this is none, the jumper aims at the mark, which suits someone with only a keyboard.
   pointed_at: Point? = none,
   spare_ms: F64 = 0.0,
+  // How much further the game may go before a frame is drawn.
+  ms_left_in_step: F64 = longest_step_ms,
 }
   // The page ends a run by its status, so nothing but a rope may set that.
   claim (@status == :tripped) == @run.is_over
@@ -94,11 +96,14 @@ pub fn Session.pause(edit self) {
   if @status == :jumping { @status = :paused }
 }
 
-pub fn Session.advance(edit self, elapsed_ms: F64) {
+// A press between two frames moves the game on without its being drawn. However many of those come
+// during a stall, they share one step with the next frame.
+pub fn Session.advance(edit self, elapsed_ms: F64, is_drawn: Bool = true) {
   claim if old @status != :jumping { identical(@run, old @run) and @status == old @status }
   claim game.keeps_strokes(old @run, @run)
 
-  ms = elapsed_ms.clamp(0.0, longest_step_ms)
+  ms = elapsed_ms.clamp(0.0, @ms_left_in_step)
+  @ms_left_in_step = if is_drawn { longest_step_ms } else { @ms_left_in_step - ms }
   if @status == :tripped { @ms_since_trip += ms }
   if @status != :jumping { return }
 

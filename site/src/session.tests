@@ -7,6 +7,8 @@ fn tap(edit session: Session) {
   session.release()
 }
 
+fn ticks_played(session: Session) -> Int { session.run.beat * ticks_per_beat + session.run.phase }
+
 test "the ropes wait for the first press" {
   var session = Session(1)
   pass(edit session, 5000)
@@ -40,6 +42,23 @@ test "a stall doesn't bring a rope round unseen" {
   tap(edit session)
   session.advance(60_000.0)
   expect session.status == :jumping and session.run.beat == 0
+}
+
+test "presses during a stall share one step, even at the fastest tempo" {
+  // 100 ms is 71 ticks at first, and 384 in the end.
+  (jumps, ticks_in_a_step) = each((0, 71), (120, 384))
+  var session = Session(1)
+  for _ in 0..jumps { jump_to_mark(edit session.run) }
+  for _ in 0..2 {
+    seen = ticks_played(session)
+    for _ in 0..30 {
+      tap(edit session)
+      session.advance(70.0, is_drawn: false)
+    }
+
+    session.advance(70.0)
+    expect ticks_played(session) - seen - ticks_in_a_step is 0..=1
+  }
 }
 
 test "the press that ends a pause only springs if the rope is near" {
