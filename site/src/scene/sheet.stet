@@ -5,7 +5,7 @@ import ../area { Area }
 import ../chance { Dice }
 import ../ink/brush { Dab }
 import ../ink/framing { seal_size, whole_paper }
-import ../ink/strokes
+import ../ink/soaking { WetInk }
 import ../land/landscape { Landscape }
 import ../point { Point }
 import ../rules/game { Game, Stroke }
@@ -15,16 +15,7 @@ import ./signature
 // This keeps the canvas under the 16 million pixels that some phones allow.
 pub const pixels_per_unit = 1.2
 
-// A stroke takes about this long to soak in.
-const soak_ms = 260.0
-
-pub type Sheet {
-  surface: Pen,
-  strokes_seen: Int = 0,
-  inked: Area = area.nothing,
-  wet: Deque<Dab> = Deque(),
-  dabs_per_ms: F64 = 0.0,
-}
+pub type Sheet { surface: Pen, inked: Area = area.nothing, wet: WetInk = WetInk() }
 
 pub fn Sheet.new() -> Sheet {
   size = whole_paper.size() * pixels_per_unit
@@ -39,9 +30,8 @@ pub fn Sheet.new() -> Sheet {
 pub fn Sheet.canvas(self) -> HTMLCanvasElement { @surface.canvas }
 
 pub fn Sheet.clear(edit self) {
-  @strokes_seen = 0
   @inked = area.nothing
-  @wet = Deque()
+  @wet = WetInk()
   @surface.fill_style = rice_paper(@surface)
   @surface.fill_rect(
     whole_paper.from.x,
@@ -53,24 +43,12 @@ pub fn Sheet.clear(edit self) {
 
 // Takes up any strokes that are new, and lets their ink soak in for a while.
 pub fn Sheet.soak(edit self, land: Landscape, made: [Stroke], ms: F64) {
-  for beat in @strokes_seen..made.size {
-    for dab in strokes.dabs(land, beat, made[beat]) {
-      @inked = framing.with_dab(@inked, dab)
-      @wet.push_back(dab)
-    }
-
-    @dabs_per_ms = F64(@wet.size) / soak_ms
-  }
-
-  @strokes_seen = made.size
-  for _ in 0..(@dabs_per_ms * ms).ceil().to_int_clamped() {
-    lay(@surface, @wet.pop_front() else break)
-  }
+  @lay_all(@wet.soak(land, made, ms))
 }
 
 // Dries the last of the ink, signs where the jumper fell, and returns the part to keep.
 pub fn Sheet.finish(edit self, land: Landscape, run: Game) -> Area {
-  @soak(land, run.strokes, soak_ms)
+  @lay_all(@wet.dry(land, run.strokes))
   fall = Point.from_spot(run.spot)
   @surface.draw_image(
     signature.seal(),
@@ -90,6 +68,13 @@ pub fn Sheet.print_onto(self, canvas: HTMLCanvasElement, frame: Area) {
   pen.fill_style = drawing.paper
   pen.fill_rect(0, 0, canvas.width, canvas.height)
   pen.draw_image(@canvas(), corner.x.round(), corner.y.round())
+}
+
+fn Sheet.lay_all(edit self, dabs: [Dab]) {
+  for dab in dabs {
+    @inked = framing.with_dab(@inked, dab)
+    lay(@surface, dab)
+  }
 }
 
 fn lay(surface: Pen, dab: Dab) {
