@@ -1,9 +1,10 @@
-import test_tabs { BrowserTab, TestColor, becomes_true, css, wait }
+import test_tabs { BrowserTab, TestColor, TestFile, becomes_true, css, wait }
 import ./helpers { first_mark, open_game, stage, text_of }
 import ./ink/brush { Dab }
 import ./ink/framing
 import ./ink/strokes
 import ./land/landscape { Landscape }
+import ./picture { Picture }
 import ./point { Point }
 import ./rules/game { Stroke }
 
@@ -123,6 +124,33 @@ fn paint_one_mountain(tab: BrowserTab) {
   wait(5600ms)
 }
 
+fn save(tab: BrowserTab) -> TestFile {
+  tab.click("Save picture")
+  expect becomes_true(5s, () => tab.downloads().size == 1)
+  tab.downloads()[0]
+}
+
+test "the saved picture is the painting on the wall" {
+  set_time_limit(2m)
+  tab = open_game()
+  paint_one_mountain(tab)
+  saved = Picture.from_png(save(tab).body)
+  expect tab.attribute(css("#painting"), "width") == "{saved.width}"
+  expect tab.attribute(css("#painting"), "height") == "{saved.height}"
+
+  scale = tab.bounding_box(css("#painting")).width / F64(saved.width)
+  var inky_places = 0
+  for y in 30..saved.height by 90 {
+    for x in 30..saved.width by 90 {
+      shown = tab.color_at(css("#painting"), (F64(x) + 0.5) * scale, (F64(y) + 0.5) * scale)
+      expect saved.red(x, y) == shown.r and saved.green(x, y) == shown.g and shown.a == 255
+      if shown.r < 215 { inky_places += 1 }
+    }
+  }
+
+  expect inky_places >= 8
+}
+
 test "the longest run is kept, and a shorter one doesn't replace it" {
   set_time_limit(2m)
   (before, after, said) = each(("0", "1", "1 stroke"), ("12", "12", "12 strokes"))
@@ -145,10 +173,9 @@ test "the painting fits a phone, can be saved, and gives way to a new landscape"
     }
   }
 
-  tab.click("Save picture")
-  expect becomes_true(5s, () => tab.downloads().size == 1)
-  expect tab.downloads()[0].name == "Clearing Rain over Wild Goose Lake.png"
-  expect tab.downloads()[0].body[1..4] == "PNG".bytes
+  file = save(tab)
+  expect file.name == "Clearing Rain over Wild Goose Lake.png"
+  expect file.body[1..4] == "PNG".bytes
 
   tab.click("New landscape")
   expect tab.address() != "/?landscape=2" and text_of(tab, ".count") == "0 strokes"
