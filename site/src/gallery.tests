@@ -5,8 +5,9 @@ import ./ink/framing
 import ./ink/strokes
 import ./land/landscape { Landscape }
 import ./picture { Picture }
-import ./point { Point }
+import ./point { Point, spread }
 import ./rules/game { Stroke }
+import ./rules/tempo { beat_ms }
 
 with test_tabs
 
@@ -25,9 +26,11 @@ fn winding(shape: [Point], place: Point) -> Int {
   turns
 }
 
-// A slow model of the canvas. Bare paper has a red of 248, and ink has 20.
-fn red_at(dabs: [Dab], place: Point) -> F64 {
-  var red = 248.0
+const bare_paper = 248.0
+
+// A slow model of the canvas. Ink has a red of 20.
+fn red_at(dabs: [Dab], place: Point, under: F64 = bare_paper) -> F64 {
+  var red = under
   for dab in dabs {
     if dab.shapes.sum(shape => winding(shape, place)) == 0 { continue }
     strength = dab.mist.map(it => (it.bottom - place.y) / (it.bottom - it.top)) else 1.0
@@ -42,21 +45,30 @@ fn color_on(tab: BrowserTab, frame: Area, place: Point) -> TestColor {
   tab.color_at(css("#painting"), pixel.x, pixel.y)
 }
 
-// Reads the picture back, and compares it with strokes of these clearances on landscape 2's marks.
-fn expect_painting(tab: BrowserTab, clearances: [Int]) {
+// A model of a painting, with the ink of each stroke.
+data Model { inks: List<Ink>, fall: Point, frame: Area }
+data Ink { dabs: List<Dab>, bounds: Area }
+
+// The painting that strokes of these clearances make on landscape 2's marks.
+fn Model.new(clearances: [Int]) -> Model {
   land = Landscape(2)
-  var dabs = List<Dab>(), inked = area.nothing
+  var inks = List<Ink>(), inked = area.nothing
   for beat, clearance in clearances {
-    dabs.append(strokes.dabs(land, beat, Stroke {
-      spot: land.route().stop(beat),
-      clearance,
-      is_on_mark: true,
-    }))
+    stroke = Stroke { spot: land.route().stop(beat), clearance, is_on_mark: true }
+    var ink = Ink { dabs: strokes.dabs(land, beat, stroke), bounds: area.nothing }
+    for dab in ink.dabs { ink.bounds = framing.with_dab(ink.bounds, dab) }
+    inked = inked.including(ink.bounds.from).including(ink.bounds.to)
+    inks.push(ink)
   }
 
-  for dab in dabs { inked = framing.with_dab(inked, dab) }
   fall = Point.from_spot(land.route().stop(clearances.size - 1))
-  frame = framing.frame(inked, fall)
+  Model { inks, fall, frame: framing.frame(inked, fall) }
+}
+
+// Reads the picture back, and compares it with the model.
+fn expect_painting(tab: BrowserTab, clearances: [Int]) {
+  Model { inks, fall, frame } = Model(clearances)
+  dabs = inks.flat_map(ink => ink.dabs)
   seal = color_on(tab, frame, fall + Point(74.0, 0.0))
   expect seal.r > seal.g + 80
 
@@ -149,6 +161,77 @@ test "the saved picture is the painting on the wall" {
   }
 
   expect inky_places >= 8
+}
+
+// The darkest and the palest red within a pixel of a place. The canvas blends them.
+fn Model.reds_near(self, place: Point, without: Int? = none) -> (F64, F64) {
+  places = [place] + Area.around(place, Point(1.7, 1.7)).corners()
+  reds = places
+    .map(near => {
+      var red = bare_paper
+      for beat, ink in @inks {
+        is_in_bounds = ink.bounds.including(near) == ink.bounds
+        if is_in_bounds and without != beat { red = red_at(ink.dabs, near, under: red) }
+      }
+
+      red
+    })
+    .sorted()
+
+  (reds[0], reds[reds.size - 1])
+}
+
+// A place that would be plainly paler if this stroke were missing.
+fn Model.telling_place(self, beat: Int) -> Point {
+  for dab in @inks[beat].dabs.sorted_by(dab => (-1000.0 * dab.tone).to_int_clamped(-1000, 0)) {
+    shape = dab.shapes[0]
+    middle = Point(shape.sum(it => it.x), shape.sum(it => it.y)) / F64(shape.size)
+    for place in [middle, shape[shape.size / 4].toward(shape[shape.size * 3 / 4], 0.5)] {
+      if @reds_near(place, without: beat).0 > @reds_near(place).1 + 20.0 { return place }
+    }
+  }
+
+  panic("stroke {beat} doesn't show")
+}
+
+fn Model.expect_shown(self, saved: Picture, place: Point) {
+  pixel = (place - @frame.from) * (F64(saved.width) / @frame.size().x)
+  (x, y) = (pixel.x.to_int_clamped(0, saved.width - 1), pixel.y.to_int_clamped(0, saved.height - 1))
+  is_seal = (place - @fall).length() < 115.0 and saved.red(x, y) > saved.green(x, y) + 8
+  (darkest, palest) = @reds_near(place)
+  expect is_seal or darkest - 14.0 <= F64(saved.red(x, y)) <= palest + 14.0
+}
+
+// Taps on each cue, which comes 730 ticks into its beat. A tick is a thousandth of a beat.
+fn jump_well(tab: BrowserTab, jumps: Int) {
+  var microseconds = 0
+  for beat in 0..jumps {
+    tab.press("space")
+    microseconds += 270 * beat_ms(beat) + 730 * beat_ms(beat + 1)
+    wait(1ms * (microseconds / 1000))
+    microseconds %= 1000
+  }
+}
+
+test "every stroke of a run to the fastest tempo is in the saved picture, and no other ink" {
+  set_time_limit(10m)
+  tab = open_game()
+  tab.resize(240, 160)  // A small window is quicker to draw.
+  jump_well(tab, 118)
+  wait(4s)
+  tab.resize(800, 600)
+  expect text_of(tab, ".contents") == "8 mountains, 13 pines, 11 rooftops and 86 flights of birds"
+  expect text_of(tab, ".craft") == "118 strokes: 118 full, 118 on the mark"
+
+  (model, saved) = (Model(List.filled(118, 830)), Picture.from_png(save(tab).body))
+  size = model.frame.size()
+  expect (Point(F64(saved.width), F64(saved.height)) - size * 1.2).length() < 1.0
+  for beat in 0..118 { model.expect_shown(saved, model.telling_place(beat)) }
+  for down in spread(30) {
+    for across in spread(50) {
+      model.expect_shown(saved, model.frame.from + Point(size.x * across, size.y * down))
+    }
+  }
 }
 
 test "the longest run is kept, and a shorter one doesn't replace it" {
