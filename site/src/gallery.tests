@@ -1,5 +1,5 @@
 import test_tabs { BrowserTab, TestColor, TestFile, becomes_true, css, wait }
-import ./helpers { first_mark, open_game, stage, text_of }
+import ./helpers { bare_paper, first_mark, open_game, red_at, stage, text_of }
 import ./ink/brush { Dab }
 import ./ink/framing
 import ./ink/strokes
@@ -10,35 +10,6 @@ import ./rules/game { Stroke }
 import ./rules/tempo { beat_ms }
 
 with test_tabs
-
-// How many times a shape's edge goes round a place.
-fn winding(shape: [Point], place: Point) -> Int {
-  var turns = 0
-  for i, from in shape {
-    to = shape[(i + 1) % shape.size]
-    if (from.y <= place.y) == (to.y <= place.y) { continue }
-    crossing = from.x + (to.x - from.x) * (place.y - from.y) / (to.y - from.y)
-    if crossing > place.x {
-      turns += if to.y > from.y { 1 } else { -1 }
-    }
-  }
-
-  turns
-}
-
-const bare_paper = 248.0
-
-// A slow model of the canvas. Ink has a red of 20.
-fn red_at(dabs: [Dab], place: Point, under: F64 = bare_paper) -> F64 {
-  var red = under
-  for dab in dabs {
-    if dab.shapes.sum(shape => winding(shape, place)) == 0 { continue }
-    strength = dab.mist.map(it => (it.bottom - place.y) / (it.bottom - it.top)) else 1.0
-    red += (20.0 - red) * dab.tone * strength.clamp(0.0, 1.0)
-  }
-
-  red
-}
 
 fn color_on(tab: BrowserTab, frame: Area, place: Point) -> TestColor {
   pixel = (place - frame.from) * (tab.bounding_box(css("#painting")).width / frame.size().x)

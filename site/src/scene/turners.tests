@@ -1,3 +1,4 @@
+import ../rules/tempo
 import ../session { Session }
 
 test "the rope that ends a run is drawn across the jumper's feet" (moves: List<(u8, u8, u8)>) {
@@ -17,4 +18,20 @@ test "the rope that ends a run is drawn across the jumper's feet" (moves: List<(
   middle = pair.rope_curve(play.run, ropes.coming_down(play.run.beat - 1))[20]
   expect (middle.place - Point.from_spot(play.run.spot)).length() < 0.001
   expect -0.001 < middle.height - units(play.run.jumper.height()) < 7.001
+}
+
+test "each rope is drawn through the middle that the rules give it" (wait: u16, lag: (i8, i8)) {
+  var run = Session(1).run
+  for _ in 0..wait % 3000 {
+    if run.phase == tempo.cue { run.press() } else { run.release() }
+    run.tick(run.mark)
+  }
+
+  feet = Point.from_spot(run.spot)
+  pair = Turners { middle: feet + Point(F64(lag.0), F64(lag.1)) }
+  for rope in Rope.all {
+    (middle, belly) = (pair.rope_curve(run, rope)[20], run.belly(rope))
+    expect (middle.place - feet - Point(0.0, units(belly.swing))).length() < 0.001
+    expect middle.height.is_near(units(belly.height), 0.001)
+  }
 }

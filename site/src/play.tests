@@ -1,0 +1,154 @@
+// These read the stage back as a game is played, and look for what the rules say is there.
+import math { tau }
+import test_tabs { BrowserTab, TestColor, css, wait }
+import ./helpers { open_game, red_at, text_of }
+import ./ink/strokes
+import ./point { spread, units }
+import ./rules/ropes { Rope }
+import ./rules/spot { Spot }
+import ./rules/tempo { cue }
+import ./scene/turners { Turners }
+
+with test_tabs
+
+const black = TestColor { r: 20, g: 22, b: 27, a: 255 }
+const gray = TestColor { r: 77, g: 74, b: 70, a: 255 }
+const red = TestColor { r: 199, g: 56, b: 42, a: 255 }
+
+// A page, and a model that's given the same presses and frames.
+data Twin { tab: BrowserTab, model: Session, scene: Stage, pair: Turners }
+
+fn Twin.new() -> Twin {
+  (tab, model) = (open_game(), Session(2))
+  tab.set_frame_rate(10)
+  pair = Turners { middle: Point.from_spot(model.run.spot) }
+  Twin { tab, scene: Stage(model, helpers.window), pair, model }
+}
+
+fn Twin.next_frame(edit self) {
+  wait(100ms)
+  @model.advance(100.0)
+  @scene.advance(@model, helpers.window, 100.0)
+  @pair.keep_up(@model.run, 100.0)
+}
+
+// Taps with a finger, this many units to the right of the mark.
+fn Twin.tap(edit self, wide: F64) {
+  place = Point.from_spot(@model.run.mark) + Point(wide, 0.0)
+  pixel = @scene.eye.project(place)
+  @tab.finger_down(helpers.stage(), pixel.x, pixel.y)
+  @tab.finger_up()
+  @model.point_at(place)
+  @model.press()
+  @model.release()
+}
+
+fn Twin.is_on_cue(self) -> Bool {
+  @model.run.jumper.motion == :standing and @model.run.phase >= cue
+}
+
+// Clears this many ropes and is caught by the next. It looks at every frame until then.
+fn Twin.play(edit self, jumps: Int, wide: F64, look: fn(Twin)) {
+  while not @model.run.is_over {
+    look(self)
+    if @is_on_cue() and @model.run.beat < jumps { @tap(wide) }
+    @next_frame()
+  }
+
+  expect text_of(@tab, ".count b, .hint") == "{jumps} | Caught by the rope!"
+}
+
+fn Twin.color_over(self, place: Point, height: F64 = 0.0) -> TestColor {
+  pixel = @scene.eye.project(place, height: height)
+  @tab.color_at(helpers.stage(), pixel.x, pixel.y)
+}
+
+// A ring has gaps, and people stand in front of it, so this asks to see some of each half.
+fn Twin.shows_ring(self, middle: Spot, radius: F64, color: TestColor) -> Bool {
+  [0.0, 0.5].all(half => {
+    spread(40).any(share => {
+      @color_over(Point.from_spot(middle) + Point.at_angle((half + share / 2.0) * tau) * radius)
+        == color
+    })
+  })
+}
+
+test "every frame shows both ropes, and the jumper at the height that the rules go by" {
+  set_time_limit(3m)
+  var twin = Twin()
+  twin.play(2, 0.0, now => {
+    for rope in Rope.all {
+      curve = now.pair.rope_curve(now.model.run, rope)
+      for side in [curve[10..20], curve[21..31]] {
+        expect side.any(it => now.color_over(it.place, height: it.height) == black)
+      }
+    }
+
+    (feet, soles) = (Point.from_spot(now.model.run.spot), units(now.model.run.jumper.height()))
+    expect [54.0, 47.0, 40.0, 61.0].any(tunic => now.color_over(feet, height: soles + tunic) == red)
+  })
+}
+
+test "each mark is shown until its landing, in red if it's aimed at and in gray if not" {
+  set_time_limit(3m)
+  wide = each(0.0, 100.0)
+  var twin = Twin()
+  twin.play(3, wide, now => {
+    mark = now.model.run.mark
+
+    // A far mark can appear beyond the edge, until the camera has moved on from the landing.
+    pixel = now.scene.eye.project(Point.from_spot(mark))
+    if not (55.0 < pixel.x < helpers.window.x - 55.0) {
+      expect not now.model.run.jumper.is_airborne() and now.model.run.phase < 400
+      return
+    }
+
+    expect now.shows_ring(mark, 55.0, if now.model.aim() == mark { red } else { gray })
+  })
+
+  expect twin.model.run.strokes.all(stroke => stroke.is_on_mark == (wide == 0.0))
+}
+
+test "the ring round the jumper's feet is red from the cue on" {
+  set_time_limit(3m)
+  var twin = Twin()
+  twin.play(1, 100.0, now => {
+    if now.model.run.jumper.is_airborne() { return }
+    expect now.shows_ring(now.model.run.spot, 30.0, red) == now.is_on_cue()
+  })
+}
+
+test "either rope is seen on the ankles that it catches, and is held there for half a second" {
+  set_time_limit(3m)
+  (jumps, wide) = each((1, 100.0), (2, 0.0))
+  var twin = Twin()
+  twin.play(jumps, wide, _ => {})
+  for _ in 0..6 {
+    expect twin.color_over(Point.from_spot(twin.model.run.spot), height: 7.0) == black
+    twin.next_frame()
+  }
+}
+
+test "a stroke shows on the paper during the run, but not before its landing" {
+  set_time_limit(3m)
+  var twin = Twin()
+  slope = Point.from_spot(twin.model.run.mark) + Point(0.0, 110.0)
+  twin.play(1, 0.0, now => {
+    if now.model.run.strokes.is_empty() { expect now.color_over(slope).r > 230 }
+  })
+
+  inked = red_at(strokes.dabs(twin.model.land, 0, twin.model.run.strokes[0]), slope)
+  expect inked < 220.0 and F64(twin.color_over(slope).r).is_near(inked, 14.0)
+}
+
+test "the view rises until the painting lies just where it will hang" {
+  set_time_limit(3m)
+  tab = open_game()
+  tab.press("space")
+  wait(5600ms)
+  box = tab.bounding_box(css("#painting"))
+  for (x, y, inward) in [(box.x, box.y, 12.0), (box.x + box.width, box.y + box.height, -12.0)] {
+    expect tab.color_at(helpers.stage(), x + inward, y + inward).r > 230
+    expect tab.color_at(helpers.stage(), x - inward, y - inward).r < 50
+  }
+}
