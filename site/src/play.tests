@@ -141,6 +141,19 @@ test "a stroke shows on the paper during the run, but not before its landing" {
   expect inked < 220.0 and F64(twin.color_over(slope).r).is_near(inked, 14.0)
 }
 
+test "a pine doesn't wait for the end of the run either" {
+  set_time_limit(3m)
+  var twin = Twin()
+  twin.play(9, 0.0, _ => {})
+
+  // The first shape is the outline of the trunk, up one side and down the other.
+  trunk = strokes.dabs(twin.model.land, 8, twin.model.run.strokes[8])[0].shapes[0]
+  core = List.filled_by(trunk.size / 2, i => trunk[i].toward(trunk[trunk.size - 1 - i], 0.5))
+
+  // The jumper stands in front of the lower half, and the tip is too thin to be dark.
+  for place in core[24..30] { expect twin.color_over(place).r < 100 }
+}
+
 test "the view rises until the painting lies just where it will hang" {
   set_time_limit(3m)
   tab = open_game()

@@ -7,7 +7,11 @@ import ./strokes
 // A stroke takes about this long to soak in.
 const soak_ms = 260.0
 
-pub type WetInk { strokes_seen: Size = 0, dabs: List<Dab> = [], dabs_per_ms: F64 = 0.0 }
+pub type WetInk {
+  pub readonly strokes_seen: Size = 0,
+  pub readonly dabs: List<Dab> = [],
+  dabs_per_ms: F64 = 0.0,
+}
 
 pub fn WetInk.new() -> WetInk {
   claim result.strokes_seen == 0 and result.dabs.is_empty()

@@ -43,11 +43,17 @@ pub fn Sheet.clear(edit self) {
 
 // Takes up any strokes that are new, and lets their ink soak in for a while.
 pub fn Sheet.soak(edit self, land: Landscape, made: [Stroke], ms: F64) {
+  claim @wet.strokes_seen == made.size
+  claim after WetInk.soak(_, _, _, _) returned soaked { Sheet.lay_all(dabs: soaked) called }
+
   @lay_all(@wet.soak(land, made, ms))
 }
 
 // Dries the last of the ink, signs where the jumper fell, and returns the part to keep.
 pub fn Sheet.finish(edit self, land: Landscape, run: Game) -> Area {
+  claim @wet.strokes_seen == run.strokes.size and @wet.dabs.is_empty()
+  claim after WetInk.dry(_, _, _) returned dried { Sheet.lay_all(dabs: dried) called }
+
   @lay_all(@wet.dry(land, run.strokes))
   fall = Point.from_spot(run.spot)
   @surface.draw_image(
@@ -71,6 +77,8 @@ pub fn Sheet.print_onto(self, canvas: HTMLCanvasElement, frame: Area) {
 }
 
 fn Sheet.lay_all(edit self, dabs: [Dab]) {
+  claim lay.calls.size == dabs.size
+
   for dab in dabs {
     @inked = framing.with_dab(@inked, dab)
     lay(@surface, dab)
