@@ -8,6 +8,7 @@ import ./picture { Picture }
 import ./point { Point, spread }
 import ./rules/game { Stroke }
 import ./rules/tempo { beat_ms }
+import ./scene/poses { sprawl, sprawl_angle }
 
 with test_tabs
 
@@ -105,6 +106,20 @@ test "presses after a trip change nothing, and don't skip the painting" {
 fn paint_one_mountain(tab: BrowserTab) {
   tab.press("space")
   wait(5600ms)
+}
+
+test "the signature is the outline of the sprawled jumper" {
+  set_time_limit(2m)
+  tab = open_game()
+  paint_one_mountain(tab)
+  model = Model([830])
+  for limb in [sprawl.arms.0, sprawl.arms.1, sprawl.legs.0, sprawl.legs.1] {
+    past_tip = limb.tip + Point.at_angle((limb.tip - limb.joint).angle()) * 7.0
+    for (part, is_outline) in [(limb.joint, false), (limb.tip, false), (past_tip, true)] {
+      color = color_on(tab, model.frame, model.fall + (part - poses.pivot).turned(sprawl_angle))
+      expect (color.r > color.g + 40) == is_outline
+    }
+  }
 }
 
 fn save(tab: BrowserTab) -> TestFile {
