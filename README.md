@@ -19,16 +19,46 @@ Full strokes on the mark make a streak, which earns a star, a crane, a stag leap
 
 ## The rules that it keeps
 
-The proofs are about the rules in site/src/rules. The controls, the clock and all of the drawing are only tested.
+The proofs cover a run, its pauses, and the queue of ink on its way to the paper. They count in ticks, and are about calls that don't panic. They stop at the browser: the keys and the pointer, the conversion of time into ticks, the camera and every pixel are only tested. No rule rests on a check at run time.
 
-| Rule | Proved | Only tested |
-|-|-|-|
-| Every mark can be reached in time. | Wherever the jumper is standing, at any speed and however near the rope is, one tap aimed at the mark clears the rope and paints on the mark. That tap is on the cue, or at once if the cue has gone. | The marks follow the landscape's plan, and are on the screen when they do. Pointing at one aims at it. |
-| You only trip when a rope visibly catches you. | A run only ends with the middle of a rope at the jumper's feet. If a rope comes down and the run goes on, it was beneath them. | The rope is drawn there, with the jumper in view. The ropes wait if the page stalls. |
-| The picture has exactly the strokes that you made. | Once you've landed or fallen, there's one stroke for each rope that you cleared. A stroke is only added where you come down, and is never changed or lost. | The picture's pixels match its strokes, at sampled points of two short runs. The frame cuts off no ink. Worse timing leaves less ink. |
-| A short run is worth keeping. | Nothing. | The first press paints a full mountain, however long it's held. Whether it's handsome was judged by eye. |
+### Every mark can be reached in time
 
-It's also proved that the ropes never slow down. The order of the sounds is tested, but nobody has listened to them.
+Proved:
+- A new mark only appears at a landing, and holds still until the next.
+- From the ground, anywhere, at any speed and however near the rope is, you can clear that rope and paint on the mark. If you're standing, one tap does it: on the cue, or at once if the cue has gone. If a press on the way down has you springing again already, holding on until the rope has passed does it. A tap from there can trip.
+- The ropes don't wait for that jump, and it's no faster than any other. They never slow down.
+
+Only tested:
+- The marks follow the landscape's plan, and pointing at one aims at it.
+- Each mark is drawn, in the frames of two short runs. A far one can appear beyond the screen's edge, but after a tap on the cue, wherever it lands, the camera finds the mark by the next cue. Nothing checks how soon it does after a long float.
+
+### You only trip when a rope visibly catches you
+
+Proved:
+- A run only ends with the middle of a rope at the jumper's feet, and those no higher than an ankle. If a rope comes down and the run goes on, it was beneath them.
+- Nobody is caught on the way up, however late they sprang. From the cue on, a standing jumper's press is always a spring.
+- Neither the ropes nor the jumper move during a pause.
+
+Only tested:
+- Both ropes and the jumper are drawn where the rules have them, in each frame of a short run. Either rope is seen on the ankles that it catches, with the jumper in view.
+- If the page stalls, the ropes go on for a tenth of a second at most, whatever is pressed meanwhile. That's tested on the session alone, since a test can't stall the page.
+
+### The picture has exactly the strokes that you made
+
+Proved:
+- Once you've landed or fallen, there's one stroke for each rope that you cleared. A stroke is only added where you come down, and is never changed or lost.
+- A stroke records how far up you were as its rope passed. A tap on the cue counts as full, and a rope that's barely cleared as dry.
+- A stroke counts as on the mark if it's inside the ring, and not otherwise.
+- The ink of each stroke that the sheet is given is handed on for drawing once, in order and with none added, and none is left when the painting is finished.
+
+Only tested:
+- The page gives the sheet the run's strokes, and their ink reaches the canvas. Sampled pixels match a model in two short runs, and in the saved picture of a run of 118 strokes, each of which is looked for. The model takes a stroke's shapes from the game's own code.
+- The saved picture is the one on the wall. The frame cuts off no ink, and the signature is the fallen jumper's outline.
+- A mountain and a pine show during the run. Worse timing leaves less ink.
+
+### A short run is worth keeping
+
+Nothing is proved about this. It's tested that the first press paints a full mountain, however long it's held. Whether it's handsome was judged by eye. The order of the sounds is tested, but nobody has listened to them.
 
 ## Choices that the brief left open
 
@@ -43,7 +73,7 @@ It's also proved that the ropes never slow down. The order of the sounds is test
 |-|-|
 | rules/ | A run, in whole numbers, with its claims |
 | land/ | The landscape that a seed plans |
-| ink/ | The shapes that each stroke leaves |
+| ink/ | The shapes that each stroke leaves, and their queue for the paper |
 | scene/ | The camera, the people and the canvas |
 | session.stet, play.stet | The clock and the aim, and the page's state |
 | app.stet, welcome.stet, hud.stet, gallery.stet | The views |
