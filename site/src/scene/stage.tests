@@ -36,3 +36,18 @@ test "wherever the jumper has strayed, the mark is on the screen by the cue" (
     }
   }
 }
+
+test "the mark that appears after a long float can be tapped on an upright phone" {
+  screen = Point(360.0, 740.0)
+  var play = Session(2)
+  var scenery = Stage(play, screen)
+  play.press()
+  while play.run.strokes.is_empty() {
+    if play.run.beat == 1 and play.run.phase > 700 { play.release() }
+    play.advance(16.0)
+    scenery.advance(play, screen, 16.0)
+  }
+
+  expect play.run.jumper.motion == :standing and play.run.phase > cue
+  expect 0.0 < scenery.eye.project(Point.from_spot(play.run.mark)).x < screen.x
+}
