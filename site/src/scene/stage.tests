@@ -51,3 +51,45 @@ test "the mark that appears after a long float can be tapped on an upright phone
   expect play.run.jumper.motion == :standing and play.run.phase > cue
   expect 0.0 < scenery.eye.project(Point.from_spot(play.run.mark)).x < screen.x
 }
+
+// A player does this, and then waits for some frames.
+data Move { is_pressed: Bool, aim: Spot?, frames: u8 }
+
+const screens = [Point(1280.0, 800.0), Point(360.0, 740.0), Point(800.0, 340.0)]
+
+// Makes the moves, and looks at each frame. So that runs last, it also springs at the last moment.
+fn fumble(
+  edit play: Session,
+  edit scenery: Stage,
+  screen: Point,
+  moves: [Move],
+  look: fn(Session, Stage),
+) {
+  play.press()
+  for move in moves {
+    play.point_at(move.aim.map(aim => Point.from_spot(aim)))
+    if move.is_pressed { play.press() } else { play.release() }
+    for _ in 0..move.frames % 100 {
+      if play.run.jumper.motion == :standing and play.run.phase > 950 { play.press() }
+      play.advance(20.0)
+      scenery.advance(play, screen, 20.0)
+      if play.run.is_over { return }
+      look(play, scenery)
+    }
+  }
+}
+
+test "however someone has played, the mark is on the screen whenever it's time to spring" (
+  seed: Seed,
+  moves: List<Move>,
+) {
+  for screen in screens {
+    var play = Session(seed)
+    var scenery = Stage(play, screen)
+    fumble(edit play, edit scenery, screen, moves, (now, seen) => {
+      if now.run.spot != now.foothold or now.run.phase < cue { return }
+      mark = seen.eye.project(Point.from_spot(now.run.mark))
+      expect 15.0 < mark.x < screen.x - 15.0 and 15.0 < mark.y < screen.y - 15.0
+    })
+  }
+}
