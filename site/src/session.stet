@@ -120,6 +120,9 @@ pub fn Session.beat_ms(self) -> F64 { F64(tempo.beat_ms(@run.beat)) }
 
 fn Session.tick_ms(self) -> F64 { @beat_ms() / F64(ticks_per_beat) }
 
+// This is 0 from the cue until the rope has passed.
+pub fn Session.ms_until_cue(self) -> F64 { F64(max(tempo.cue - @run.phase, 0)) * @tick_ms() }
+
 // How many of the latest strokes in a row were both full and on the mark.
 pub fn Session.streak(self) -> Int {
   flawed =

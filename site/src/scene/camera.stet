@@ -1,6 +1,6 @@
 // A view of the paper in perspective.
 import ../area { Area }
-import ../point { Point, mix }
+import ../point { Point, mix, spread }
 import ../session { Session }
 
 const eye_distance = 1700.0
@@ -36,6 +36,17 @@ pub fn Camera.toward(self, goal: Camera, share: F64) -> Camera {
     zoom: 1.0 / mix(1.0 / @zoom, 1.0 / goal.zoom, share),
     tilt: mix(@tilt, goal.tilt, share),
   }
+}
+
+// The first view on the way to `goal` that has this place well inside the screen.
+pub fn Camera.first_to_show(self, goal: Camera, place: Point, screen: Point) -> Camera {
+  inside = Area.around(screen / 2.0, screen * 0.84)
+  for share in spread(21) {
+    eye = @toward(goal, share)
+    if inside.including(eye.project(place)) == inside { return eye }
+  }
+
+  goal
 }
 
 // Slides just far enough that someone standing here is well inside the screen.

@@ -37,8 +37,7 @@ pub fn Stage.new(play: Session, screen: Point) -> Stage {
 
 pub fn Stage.advance(edit self, play: Session, screen: Point, ms: F64) {
   if ending.rise(play) > 0.0 { return }
-  @eye = @eye.toward(camera.following(play, screen), 1.0 - (-ms / (play.beat_ms() * 0.22)).exp())
-  @eye.keep_in_view(Point.from_spot(play.run.spot), screen)
+  @follow(play, screen, ms)
   @pair.keep_up(play.run, ms)
   @spray.advance(ms)
   if play.status is :waiting | :jumping { @spray.drip(@pair, play.run, ms) }
@@ -46,6 +45,16 @@ pub fn Stage.advance(edit self, play: Session, screen: Point, ms: F64) {
     @spray.splash(Point.from_spot(play.run.strokes[@strokes_seen].spot), play.beat_ms() / 1400.0)
     @strokes_seen += 1
   }
+}
+
+// The view drifts on after a landing, but hurries if it has to, to show the mark by the cue.
+fn Stage.follow(edit self, play: Session, screen: Point, ms: F64) {
+  goal = camera.following(play, screen)
+  @eye = @eye.toward(goal, 1.0 - (-ms / (play.beat_ms() * 0.22)).exp())
+
+  haste = if ms < play.ms_until_cue() { ms / play.ms_until_cue() } else { 1.0 }
+  @eye = @eye.toward(@eye.first_to_show(goal, Point.from_spot(play.run.mark), screen), haste)
+  @eye.keep_in_view(Point.from_spot(play.run.spot), screen)
 }
 
 pub fn Stage.rise_toward(edit self, overhead: Camera, play: Session, screen: Point) {
