@@ -93,3 +93,36 @@ test "however someone has played, the mark is on the screen whenever it's time t
     })
   }
 }
+
+// Waits for the trip, and returns the furthest that the jumper then moves in 10 ms of the rise.
+fn biggest_leap_in_rise(edit play: Session, edit scenery: Stage, screen: Point) -> F64 {
+  overhead = camera.overhead(whole_paper, Area { from: Point {}, to: screen })
+  var leap = 0.0
+  while ending.rise(play) < 1.0 {
+    feet = Point.from_spot(play.run.spot)
+    before = scenery.eye.project(feet)
+    play.advance(10.0)
+    scenery.advance(play, screen, 10.0)
+    scenery.rise_toward(overhead, play, screen)
+    if ending.rise(play) > 0.0 {
+      leap = max(leap, (scenery.eye.project(feet) - before).length())
+    }
+  }
+
+  leap
+}
+
+test "the view rises smoothly from a jumper who was caught far into a float" {
+  screen = Point(360.0, 740.0)
+  var play = Session(2)
+  var scenery = Stage(play, screen)
+  moves = [
+    Move { is_pressed: false, aim: none, frames: 72 },
+    Move { is_pressed: true, aim: Spot { x: 2_000_000, y: 900_000 }, frames: 99 },
+  ]
+
+  fumble(edit play, edit scenery, screen, moves, (_, _) => {})
+  expect play.run.is_over and play.run.jumper.is_airborne()
+  leap = biggest_leap_in_rise(edit play, edit scenery, screen)
+  expect leap < 20.0
+}
