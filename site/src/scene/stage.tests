@@ -126,3 +126,13 @@ test "the view rises smoothly from a jumper who was caught far into a float" {
   leap = biggest_leap_in_rise(edit play, edit scenery, screen)
   expect leap < 20.0
 }
+
+test "however a run ends, the view rises without a leap" (seed: Seed, moves: List<Move>) {
+  for screen in screens {
+    var play = Session(seed)
+    var scenery = Stage(play, screen)
+    fumble(edit play, edit scenery, screen, moves, (_, _) => {})
+    leap = biggest_leap_in_rise(edit play, edit scenery, screen)
+    expect leap < 20.0
+  }
+}
