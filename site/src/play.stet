@@ -165,7 +165,7 @@ fn advance_scene(ms: F64) {
     to: Point(hook.x + hook.width, hook.y + hook.height),
   }
 
-  @scenery.rise_toward(camera.overhead(kept, opening), @current, @screen)
+  @scenery.rise_toward(camera.overhead(kept, opening), @current)
 }
 
 pub fn print_onto(canvas: HTMLCanvasElement) {

@@ -22,6 +22,7 @@ const strip_height = 2
 // The things on the screen that trail after the game, and have no say in it.
 pub type Stage {
   pub readonly eye: Camera,
+  rose_from: Camera? = none,
   pair: Turners,
   spray: Spray = Spray(),
   strokes_seen: Int,
@@ -57,10 +58,11 @@ fn Stage.follow(edit self, play: Session, screen: Point, ms: F64) {
   @eye.keep_in_view(Point.from_spot(play.run.spot), screen)
 }
 
-pub fn Stage.rise_toward(edit self, overhead: Camera, play: Session, screen: Point) {
-  if ending.rise(play) > 0.0 {
-    @eye = camera.following(play, screen).toward(overhead, ending.rise(play))
-  }
+pub fn Stage.rise_toward(edit self, overhead: Camera, play: Session) {
+  if ending.rise(play) == 0.0 { return }
+  start = @rose_from else @eye
+  @rose_from = start
+  @eye = start.toward(overhead, ending.rise(play))
 }
 
 // As the view rises, the paper outside the frame darkens into a wall.

@@ -103,7 +103,7 @@ fn biggest_leap_in_rise(edit play: Session, edit scenery: Stage, screen: Point) 
     before = scenery.eye.project(feet)
     play.advance(10.0)
     scenery.advance(play, screen, 10.0)
-    scenery.rise_toward(overhead, play, screen)
+    scenery.rise_toward(overhead, play)
     if ending.rise(play) > 0.0 {
       leap = max(leap, (scenery.eye.project(feet) - before).length())
     }
