@@ -1,0 +1,24 @@
+import test_tabs { BoundingBox, css, wait }
+import ./helpers { open_game, text_of }
+import ./point { Point }
+import ./scene/camera
+import ./session { Session }
+
+with test_tabs
+
+// Where the camera shows the feet of someone who has strayed as far as this.
+fn feet_at(place: Point, screen: Point) -> Point {
+  var eye = camera.following(Session(2), screen)
+  eye.keep_in_view(place, screen)
+  eye.project(place)
+}
+
+test "on a phone that's on its side, the news of a trip doesn't hide the rope" {
+  set_time_limit(2m)
+  tab = open_game()
+  tab.resize(740, 340)
+  tab.press("space")
+  wait(1900ms)
+  expect text_of(tab, ".hint") == "Caught by the rope!"
+  expect feet_at(Point(1200.0, 1350.0), Point(740.0, 340.0)).y < tab.bounding_box(css(".hint")).y
+}
