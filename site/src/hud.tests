@@ -22,3 +22,23 @@ test "on a phone that's on its side, the news of a trip doesn't hide the rope" {
   expect text_of(tab, ".hint") == "Caught by the rope!"
   expect feet_at(Point(1200.0, 1350.0), Point(740.0, 340.0)).y < tab.bounding_box(css(".hint")).y
 }
+
+test "in any window, nothing lies over a place where the jumper can be caught" {
+  set_time_limit(3m)
+  tab = open_game()
+  tab.press("space")
+  wait(1900ms)
+  for width in [320, 390, 568, 844, 1280] {
+    for height in 300..=800 by 25 {
+      tab.resize(width, height)
+      screen = Point(F64(width), F64(height))
+      (from, to) = (feet_at(Point(-9000.0, -900.0), screen), feet_at(Point(9000.0, 1350.0), screen))
+      ground = BoundingBox { x: from.x, y: from.y, width: to.x - from.x, height: to.y - from.y }
+      for box in tab.bounding_boxes(css("main :is(p, li, button)")) {
+        expect not box.overlaps(ground)
+      }
+    }
+  }
+
+  expect text_of(tab, ".hint") == "Caught by the rope!"
+}
