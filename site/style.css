@@ -130,6 +130,13 @@ main {
 .hint:empty { display: none }
 .sound { position: absolute; right: 0.75rem; bottom: 1.2rem; background: var(--paper); color: var(--ink) }
 
+/* The camera only keeps the jumper's feet out of the top quarter and the bottom eighth. */
+@media (max-height: 580px) {
+  .hud { padding-top: 0.25rem }
+  .hint { bottom: 0.25rem; padding-block: 0.1rem; font-size: 0.85rem }
+  .sound { right: 0; bottom: 0 }
+}
+
 /* The finished painting */
 
 .gallery {
