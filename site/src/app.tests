@@ -69,6 +69,17 @@ test "lifting an earlier finger doesn't end the jump" {
   expect text_of(tab, ".count, .verdict") == "1 stroke | Full and true"
 }
 
+test "a resting thumb doesn't drag the jumper off a mark that the other one tapped" {
+  set_time_limit(2m)
+  tab = open_game()
+  tab.finger_down(stage(), 100.0, 300.0)
+  tab.finger_down(stage(), first_mark().x, first_mark().y, finger: 2)
+  tab.finger_up(finger: 2)
+  tab.finger_move(stage(), 120.0, 300.0)
+  wait(800ms)
+  expect text_of(tab, ".count, .verdict") == "1 stroke | Full and true"
+}
+
 test "an interrupted jump waits, and then carries on" {
   set_time_limit(2m)
   interruption = each("escape", "another tab", "a call")
