@@ -80,6 +80,21 @@ test "a resting thumb doesn't drag the jumper off a mark that the other one tapp
   expect text_of(tab, ".count, .verdict") == "1 stroke | Full and true"
 }
 
+test "a finger steers just if it made the latest press" {
+  set_time_limit(3m)
+  (latest, moved) = (each("finger 1", "finger 2", "space"), each(1, 2))
+  tab = open_game()
+  for finger in if latest == "finger 1" { [2, 1] } else { [1, 2] } {
+    tab.finger_down(stage(), first_mark().x + 20.0 * F64(finger), first_mark().y, finger: finger)
+  }
+
+  if latest == "space" { tab.key_down("space") }
+  tab.finger_move(stage(), 100.0, 300.0, finger: moved)
+  wait(1900ms)
+  expect text_of(tab, ".verdict")
+    == (if latest == "finger {moved}" { "Full, but off the mark" } else { "Full and true" })
+}
+
 test "an interrupted jump waits, and then carries on" {
   set_time_limit(2m)
   interruption = each("escape", "another tab", "a call")
