@@ -23,8 +23,8 @@ fn key_down(event: KeyEvent) {
 
 fn pointer_down(event: PointerEvent) {
   if event.button != 0 { return }
-  play.point(event)
   play.press(:pointer(event.id), event.time_stamp)
+  play.point(event)
 }
 
 view Page() {

@@ -35,7 +35,7 @@ pub live longest_run = storage.slot("longest-run", 0, shows_notice: false)
 // Where the mouse is on the screen. The paper moves beneath it, so it aims afresh in each frame.
 var mouse: Point? = none
 
-// Only the latest press can end a jump, so two thumbs can take turns.
+// Only the latest press can end a jump, and no other finger steers, so two thumbs can take turns.
 pub type Control = space | pointer(id: Int)
 var holder: Control? = none
 
@@ -76,7 +76,7 @@ fn play_until(time: F64, is_drawn: Bool = true) {
 }
 
 pub fn point(event: PointerEvent) {
-  if @is_demo { return }
+  if @is_demo or (event.touch and @holder != Control.pointer(event.id)) { return }
   pixel = Point(event.x, event.y)
   @mouse = if event.touch { none } else { pixel }
   @current.point_at(@scenery.eye.place_at(pixel))
