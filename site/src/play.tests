@@ -165,3 +165,23 @@ test "the view rises until the painting lies just where it will hang" {
     expect tab.color_at(helpers.stage(), x - inward, y - inward).r < 50
   }
 }
+
+// A window is a width, a height and a pixel ratio. The first is only kept for a frame, so that the
+// camera hasn't settled, and nothing that's left over from it can pass for the mark's dot.
+fn shows_mark_after_change(before: (Int, Int, F64), after: (Int, Int, F64)) -> Bool {
+  tab = open_game()
+  for ((width, height, pixel_ratio), time) in [(before, 100ms), (after, 2s)] {
+    tab.resize(width, height, pixel_ratio: pixel_ratio)
+    wait(time)
+  }
+
+  fresh = Session(2)
+  eye = camera.following(fresh, Point(F64(after.0), F64(after.1)))
+  mark = eye.project(Point.from_spot(fresh.run.mark))
+  tab.color_at(helpers.stage(), mark.x, mark.y) == red
+}
+
+test "the mark is drawn where it's aimed at, once the browser has zoomed to 200%" {
+  set_time_limit(2m)
+  expect shows_mark_after_change((640, 480, 1.0), (320, 240, 2.0))
+}
