@@ -185,3 +185,10 @@ test "the mark is drawn where it's aimed at, once the browser has zoomed to 200%
   set_time_limit(2m)
   expect shows_mark_after_change((640, 480, 1.0), (320, 240, 2.0))
 }
+
+test "the drawing fits the window, whichever window came before" {
+  set_time_limit(3m)
+  windows = [(640, 480, 1.0), (640, 480, 1.5), (320, 240, 3.0)]
+  (first, step) = (each(0..3), each(1, 2))
+  expect shows_mark_after_change(windows[first], windows[(first + step) % 3])
+}
