@@ -176,8 +176,10 @@ pub fn print_onto(canvas: HTMLCanvasElement) {
 fn fit_to_screen(pen: Pen) {
   density = if window.device_pixel_ratio > 1.2 { 2.0 } else { 1.0 }
   size = @screen * density
-  if size == Point(F64(pen.canvas.width), F64(pen.canvas.height)) { return }
-  pen.canvas.width = size.x
-  pen.canvas.height = size.y
-  pen.scale(density, density)
+  if size != Point(F64(pen.canvas.width), F64(pen.canvas.height)) {
+    pen.canvas.width = size.x
+    pen.canvas.height = size.y
+  }
+
+  pen.set_transform(density, 0, 0, density, 0, 0)
 }
