@@ -1,0 +1,73 @@
+#!/usr/bin/env python3
+"""Runs each script in test/mishaps/ in the built page, to do what a page test can't."""
+import http.server
+import json
+import os
+import shutil
+import subprocess
+import sys
+import tempfile
+import threading
+from pathlib import Path
+
+FOLDER = Path(__file__).parent / "mishaps"
+
+
+class Site(http.server.SimpleHTTPRequestHandler):
+    def __init__(self, *args):
+        super().__init__(*args, directory=os.environ["SITE"])
+
+    def log_message(self, *_):
+        pass
+
+
+def start_chromium(profile):
+    names = [os.environ.get("CHROME"), os.environ.get("CHROME_PATH"), "chromium", "google-chrome"]
+    program = next(name for name in names if name and shutil.which(name))
+    flags = ["--headless", "--disable-gpu", "--remote-debugging-pipe", f"--user-data-dir={profile}"]
+    if os.geteuid() == 0:
+        flags.append("--no-sandbox")  # Chromium has no sandbox for root.
+
+    # Chromium reads its commands from descriptor 3, and answers on 4.
+    command = ["sh", "-c", 'exec "$@" 3<&0 4>&1 >/dev/null 2>&1', "sh", program, *flags]
+    return subprocess.Popen(command, stdin=subprocess.PIPE, stdout=subprocess.PIPE)
+
+
+def receive(chromium, is_wanted):
+    while True:
+        text = b""
+        while (byte := chromium.stdout.read(1)) != b"\0":
+            text += byte or sys.exit("Chromium has gone")
+        if is_wanted(message := json.loads(text)):
+            return message
+
+
+def call(chromium, method, tab=None, **params):
+    command = {"id": 1, "method": method, "params": params, **(tab or {})}
+    chromium.stdin.write(json.dumps(command).encode() + b"\0")
+    chromium.stdin.flush()
+    return receive(chromium, lambda message: "id" in message)["result"]
+
+
+def failure_of(chromium, script):
+    target = call(chromium, "Target.createTarget", url="about:blank")
+    tab = call(chromium, "Target.attachToTarget", flatten=True, **target)
+    call(chromium, "Page.enable", tab)
+    call(chromium, "Page.navigate", tab, url=f"http://127.0.0.1:{os.environ['PORT']}/?landscape=2")
+    receive(chromium, lambda message: message.get("method") == "Page.loadEventFired")
+
+    source = f"(async () => {{ {(FOLDER / 'helpers.js').read_text()} {script.read_text()} }})()"
+    answer = call(chromium, "Runtime.evaluate", tab, expression=source, awaitPromise=True)
+    call(chromium, "Target.closeTarget", **target)
+    return answer["result"]["description"] if "exceptionDetails" in answer else None
+
+
+server = http.server.ThreadingHTTPServer(("127.0.0.1", int(os.environ["PORT"])), Site)
+threading.Thread(target=server.serve_forever, daemon=True).start()
+with tempfile.TemporaryDirectory(ignore_cleanup_errors=True) as profile:
+    with start_chromium(profile) as chromium:
+        failures = {it.name: failure_of(chromium, it) for it in sorted(FOLDER.glob("*.test.js"))}
+
+for name, failure in failures.items():
+    print(f"{name}: {failure or 'passed'}")
+sys.exit(1 if any(failures.values()) else 0)

@@ -1,0 +1,28 @@
+const find = (selector) => document.querySelector(selector);
+const nextFrame = () => new Promise(requestAnimationFrame);
+
+function expect(isSo, complaint) {
+  if (!isSo) throw new Error(complaint);
+}
+
+async function until(condition) {
+  const deadline = performance.now() + 60_000;
+  while (!condition()) {
+    expect(performance.now() < deadline, `gave up waiting for ${condition}`);
+    await nextFrame();
+  }
+}
+
+function press(key) {
+  for (const type of ["keydown", "keyup"]) {
+    find("main").dispatchEvent(new KeyboardEvent(type, { key, bubbles: true }));
+  }
+}
+
+// Presses "Step in" or "Jump again", and leaves the ropes waiting.
+async function begin() {
+  await until(() => find("button.primary"));
+  find("button.primary").click();
+  await until(() => find(".hud"));
+  await nextFrame();
+}
