@@ -1,14 +1,55 @@
-// When its GPU restarts, a browser blanks its canvases and resets their pens.
-function wipe(canvases) {
-  for (const canvas of canvases) canvas.dispatchEvent(new Event("contextlost"));
-  for (const canvas of canvases) canvas.getContext("2d").reset();
-  for (const canvas of canvases) canvas.dispatchEvent(new Event("contextrestored"));
+// The sheet of paper isn't on the page, so this finds it as it's drawn on the stage.
+let sheet;
+const stagePen = find(".stage").getContext("2d");
+stagePen.drawImage = (image, ...place) => {
+  sheet = image;
+  CanvasRenderingContext2D.prototype.drawImage.call(stagePen, image, ...place);
+};
+
+// When its GPU restarts, a browser blanks its canvases for a while, and then resets their pens.
+async function wipe(canvases, ms = 100) {
+  for (const isLost of [true, false]) {
+    for (const canvas of canvases) {
+      canvas.getContext("2d").reset();
+      canvas.getContext("2d").isContextLost = () => isLost;
+      canvas.dispatchEvent(new Event(isLost ? "contextlost" : "contextrestored"));
+    }
+
+    if (isLost) await new Promise((resolve) => setTimeout(resolve, ms));
+    await nextFrame();
+  }
 }
 
-await begin();
-press(" ");
-await until(() => find(".hung"));
-const painted = find("#painting").toDataURL();
-wipe([find("#painting")]);
-await nextFrame();
-expect(find("#painting").toDataURL() == painted, "a wipe changed the painting");
+const everyCanvas = () => [...document.querySelectorAll("canvas"), sheet];
+
+// Paints one mountain, has the mishap as soon as `moment` is on the page, and returns the picture.
+async function paint(moment, mishap) {
+  await begin();
+  press(" ");
+  await until(() => find(moment));
+  await mishap();
+  if (find(".hint")?.textContent.startsWith("Paused")) press(" ");
+  await until(() => find(".hung"));
+  const canvas = find("#painting");
+  return canvas.getContext("2d").getImageData(0, 0, canvas.width, canvas.height).data;
+}
+
+// Once a pen has drawn a gradient, Chromium dithers its patterns by up to 2 parts in 255.
+const areAlike = (a, b) => a.length == b.length && a.every((it, i) => Math.abs(it - b[i]) <= 2);
+
+async function wipeForSeveralRopes() {
+  await wipe(everyCanvas(), 3000);
+  expect(find(".hint")?.textContent.startsWith("Paused"), "the ropes turned on a blank stage");
+}
+
+const undisturbed = await paint(".hung", () => {});
+for (const [moment, mishap] of [
+  [".hung", () => wipe([find("#painting")])],
+  [".hung", () => wipe(everyCanvas())],
+  [".gallery", () => wipe(everyCanvas())],
+  [".verdict", () => wipe([sheet])],
+  [".verdict", wipeForSeveralRopes],
+]) {
+  const picture = await paint(moment, mishap);
+  expect(areAlike(picture, undisturbed), `at ${moment}, ${mishap} changed the painting`);
+}
