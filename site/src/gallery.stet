@@ -17,6 +17,11 @@ fn save_picture() {
   Files.download(File([picture], name, type: "image/png"))
 }
 
+fn keep_printed(canvas: HTMLCanvasElement) {
+  play.print_onto(canvas)
+  canvas.on_contextrestored(_ => play.print_onto(canvas))
+}
+
 // This is laid out unseen while the view rises, so that the camera can end exactly where it hangs.
 pub view Gallery(frame: Area) {
   live title = play.current.land.title
@@ -33,7 +38,7 @@ pub view Gallery(frame: Area) {
             id="painting"
             role="img"
             aria-label="An ink painting of {@contents}"
-            on.mount={play.print_onto(element)}
+            on.mount={keep_printed(element)}
           ></canvas>
         </Zoomable>
       </div>

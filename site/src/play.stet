@@ -125,6 +125,12 @@ pub fn animate(canvas: HTMLCanvasElement) {
     now = await Window.next_frame()
     ms = min(now - last_frame, longest_step_ms)
     last_frame = now
+    if drawing.is_lost(pen) {
+      pause()
+      continue
+    }
+
+    replace_wiped_paper()
     @screen = Point(F64(max(canvas.client_width, 1)), F64(max(canvas.client_height, 1)))
     if @mouse is some(pixel) { @current.point_at(@scenery.eye.place_at(pixel)) }
     if @is_demo { demonstrate_until(now) } else { play_until(now) }
@@ -168,7 +174,15 @@ fn advance_scene(ms: F64) {
   @scenery.rise_toward(camera.overhead(kept, opening), @current)
 }
 
+// The run still has its strokes, and a new sheet takes up all that it hasn't seen.
+fn replace_wiped_paper() {
+  if not @paper.is_wiped() { return }
+  @paper = Sheet()
+  if @frame is not none { @frame = @paper.finish(@current.land, @current.run) }
+}
+
 pub fn print_onto(canvas: HTMLCanvasElement) {
+  replace_wiped_paper()
   if @frame is some(frame) { @paper.print_onto(canvas, frame) }
 }
 

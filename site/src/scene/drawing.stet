@@ -24,6 +24,11 @@ pub fn offscreen(width: F64, height: F64) -> Pen {
   pen_for(canvas)
 }
 
+// Nothing can be drawn while the browser restarts its GPU. Not every browser can be asked.
+pub fn is_lost(pen: Pen) -> Bool {
+  pen.is_context_lost() catch _ { false }
+}
+
 pub fn trace_path(pen: Pen, points: [Point]) {
   for i, place in points {
     if i == 0 { pen.move_to(place.x, place.y) } else { pen.line_to(place.x, place.y) }

@@ -29,6 +29,11 @@ pub fn Sheet.new() -> Sheet {
 
 pub fn Sheet.canvas(self) -> HTMLCanvasElement { @surface.canvas }
 
+// A browser that wipes a canvas also undoes the scale that `new` gave its pen.
+pub fn Sheet.is_wiped(self) -> Bool {
+  drawing.is_lost(@surface) or @surface.get_transform().is_identity
+}
+
 pub fn Sheet.clear(edit self) {
   @inked = area.nothing
   @wet = WetInk()
