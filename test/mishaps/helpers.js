@@ -13,10 +13,13 @@ async function until(condition) {
   }
 }
 
+function sendKey(type, key) {
+  find("main").dispatchEvent(new KeyboardEvent(type, { key, bubbles: true }));
+}
+
 function press(key) {
-  for (const type of ["keydown", "keyup"]) {
-    find("main").dispatchEvent(new KeyboardEvent(type, { key, bubbles: true }));
-  }
+  sendKey("keydown", key);
+  sendKey("keyup", key);
 }
 
 // Presses "Step in" or "Jump again", and leaves the ropes waiting.
