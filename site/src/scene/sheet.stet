@@ -50,6 +50,8 @@ pub fn Sheet.clear(edit self) {
 pub fn Sheet.soak(edit self, land: Landscape, made: [Stroke], ms: F64) {
   claim @wet.strokes_seen == made.size
   claim after WetInk.soak(_, _, _, _) returned soaked { Sheet.lay_all(dabs: soaked) called }
+  claim WetInk.soak.calls.size == 1 and Sheet.lay_all.calls.size == 1
+  claim never uses lay except [Sheet.lay_all]
 
   @lay_all(@wet.soak(land, made, ms))
 }
@@ -58,6 +60,8 @@ pub fn Sheet.soak(edit self, land: Landscape, made: [Stroke], ms: F64) {
 pub fn Sheet.finish(edit self, land: Landscape, run: Game) -> Area {
   claim @wet.strokes_seen == run.strokes.size and @wet.dabs.is_empty()
   claim after WetInk.dry(_, _, _) returned dried { Sheet.lay_all(dabs: dried) called }
+  claim WetInk.dry.calls.size == 1 and Sheet.lay_all.calls.size == 1
+  claim never uses lay except [Sheet.lay_all]
 
   @lay_all(@wet.dry(land, run.strokes))
   fall = Point.from_spot(run.spot)
@@ -83,6 +87,7 @@ pub fn Sheet.print_onto(self, canvas: HTMLCanvasElement, frame: Area) {
 
 fn Sheet.lay_all(edit self, dabs: [Dab]) {
   claim lay.calls.size == dabs.size
+  claim before lay(_, laid) { identical(laid, dabs[lay.calls.size]) }
 
   for dab in dabs {
     @inked = framing.with_dab(@inked, dab)
