@@ -1,6 +1,8 @@
 import ../land/landscape { Seed }
 import ../rules/spot { Spot }
 
+const screens = [Point(1280.0, 800.0), Point(360.0, 740.0), Point(800.0, 340.0)]
+
 test "a jumper who is dragged far off the screen is still in view when the rope catches" {
   screen = each(Point(1280.0, 800.0), Point(360.0, 740.0))
   var play = Session(2)
@@ -19,7 +21,7 @@ test "wherever the jumper has strayed, the mark is on the screen by the cue" (
   seed: Seed,
   aims: List<Spot>,
 ) {
-  for screen in [Point(1280.0, 800.0), Point(360.0, 740.0), Point(800.0, 340.0)] {
+  for screen in screens {
     var play = Session(seed)
     var scenery = Stage(play, screen)
     for beat in 0..40 {
@@ -54,8 +56,6 @@ test "the mark that appears after a long float can be tapped on an upright phone
 
 // A player does this, and then waits for some frames.
 data Move { is_pressed: Bool, aim: Spot?, frames: u8 }
-
-const screens = [Point(1280.0, 800.0), Point(360.0, 740.0), Point(800.0, 340.0)]
 
 // Makes the moves, and looks at each frame. So that runs last, it also springs at the last moment.
 fn fumble(
