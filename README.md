@@ -6,11 +6,19 @@ It's written in Stet, whose pages are experimental. It has only been tried in Ch
 
     stet run --watch                  # serves it at http://127.0.0.1:8080
     stet prove --thorough
-    stet test --thorough --scripts    # needs Chromium
+    stet test --thorough --scripts    # needs Chromium and Python
+
+## Questions for the owner
+
+1. **Should a painting be kept without being saved?** "Jump again", "New landscape" and a reload all discard it. "Jump again" has the focus, so someone who taps Space through the ending discards theirs as soon as it's hung. The page could keep the last one, or ask first.
+2. **Should a stall pause the game?** The ropes go on for a tenth of a second. From about the 90th rope, that can be the whole time for which the ring is red, so someone who didn't press is caught without seeing it. A pause would break their rhythm instead.
+3. **Should a tap that comes down on the rope be spared?** That happens to one made in about 1% of a beat, some way before the cue, whether from standing or from a rebound. The rope does catch visibly.
+4. **Should the keyboard steer?** Space always aims at the mark, so only a pointer can paint elsewhere. The arrow keys could.
+5. **Should every pointer count as an aim?** A nudge of the mouse takes the aim from Space, and the touch that ends a pause steers a jumper who's in the air. Both could be ignored.
 
 ## How to play
 
-- **Aim** at the dashed mark with a mouse or a finger. The marks lay out a composed landscape, but you may land anywhere, and can steer in the air.
+- **Aim** at the dashed mark with a mouse or a finger. The marks lay out a composed landscape, but you may land anywhere, and can steer in the air. Of several fingers, the one that pressed last steers.
 - **Press** to spring as the ring round your feet turns red. The higher you are when the rope passes, the fuller the stroke.
 - **Let go** to come down. While you hold on you sink slowly, and a late spring can float over two ropes for two dry strokes.
 - **Space** springs too, and aims for you. **Escape** pauses, and so does leaving the window.
@@ -30,7 +38,8 @@ Proved:
 
 Only tested:
 - The marks follow the landscape's plan, and pointing at one aims at it.
-- Each mark is drawn, in the frames of two short runs. A far one can appear beyond the screen's edge, but after a tap on the cue, wherever it lands, the camera finds the mark by the next cue. Nothing checks how soon it does after a long float.
+- Each mark is drawn, in the frames of two short runs. A far one can appear beyond the screen's edge, but it's in view by the cue, or at once if the cue has gone, unless you've already jumped away. That's tested on generated play, on three screens.
+- The mark is still drawn where it's aimed at after the window is resized or zoomed.
 
 ### You only trip when a rope visibly catches you
 
@@ -41,7 +50,8 @@ Proved:
 
 Only tested:
 - Both ropes and the jumper are drawn where the rules have them, in each frame of a short run. Either rope is seen on the ankles that it catches, with the jumper in view.
-- If the page stalls, the ropes go on for a tenth of a second at most, whatever is pressed meanwhile. That's tested on the session alone, since a test can't stall the page.
+- No words or buttons cover the feet that are caught, in windows from 320 by 300 up, and the view rises from there without a leap.
+- If the page stalls, the ropes go on for a tenth of a second at most, whatever is pressed meanwhile. If the browser can't draw at all, as when its GPU restarts, the game pauses.
 
 ### The picture has exactly the strokes that you made
 
@@ -54,6 +64,7 @@ Proved:
 Only tested:
 - The page gives the sheet the run's strokes, and their ink reaches the canvas. Sampled pixels match a model in two short runs, and in the saved picture of a run of 118 strokes, each of which is looked for. The model takes a stroke's shapes from the game's own code.
 - The saved picture is the one on the wall. The frame cuts off no ink, and the signature is the fallen jumper's outline.
+- If the browser wipes its canvases, during a run or after it, the same picture is painted again. The test imitates the wipe, on a painting of one mountain.
 - A mountain and a pine show during the run. Worse timing leaves less ink.
 
 ### A short run is worth keeping
@@ -77,5 +88,7 @@ Nothing is proved about this. It's tested that the first press paints a full mou
 | scene/ | The camera, the people and the canvas |
 | session.stet, play.stet | The clock and the aim, and the page's state |
 | app.stet, welcome.stet, hud.stet, gallery.stet | The views |
+
+test/mishaps.py stalls the built page and wipes its canvases, which a page test can't do. To run it alone, use `stet build && SITE=site/tmp/site PORT=8123 test/mishaps.py`.
 
 It uses Stet's look, icons, toasts and extra/zoomable. It leaves out widgets/shortcuts, which doesn't hear a key being let go, and widgets/dialog, since the press that ends a pause has to reach the game. The one button with only an icon is a loudspeaker, so it does without widgets/tooltips.
