@@ -89,6 +89,6 @@ Nothing is proved about this. It's tested that the first press paints a full mou
 | session.stet, play.stet | The clock and the aim, and the page's state |
 | app.stet, welcome.stet, hud.stet, gallery.stet | The views |
 
-test/mishaps.py stalls the built page and wipes its canvases, which a page test can't do. To run it alone, use `stet build && SITE=site/tmp/site PORT=8123 test/mishaps.py`.
+test/mishaps.py stalls the built page and wipes its canvases, which a page test can't do. To run it alone, use `stet build && SITE=site/tmp/site test/mishaps.py`.
 
 It uses Stet's look, icons, toasts and extra/zoomable. It leaves out widgets/shortcuts, which doesn't hear a key being let go, and widgets/dialog, since the press that ends a pause has to reach the game. The one button with only an icon is a loudspeaker, so it does without widgets/tooltips.

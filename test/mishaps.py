@@ -53,7 +53,7 @@ def failure_of(chromium, script):
     target = call(chromium, "Target.createTarget", url="about:blank")
     tab = call(chromium, "Target.attachToTarget", flatten=True, **target)
     call(chromium, "Page.enable", tab)
-    call(chromium, "Page.navigate", tab, url=f"http://127.0.0.1:{os.environ['PORT']}/?landscape=2")
+    call(chromium, "Page.navigate", tab, url=f"http://127.0.0.1:{server.server_port}/?landscape=2")
     receive(chromium, lambda message: message.get("method") == "Page.loadEventFired")
 
     source = f"(async () => {{ {(FOLDER / 'helpers.js').read_text()} {script.read_text()} }})()"
@@ -62,7 +62,7 @@ def failure_of(chromium, script):
     return answer["result"]["description"] if "exceptionDetails" in answer else None
 
 
-server = http.server.ThreadingHTTPServer(("127.0.0.1", int(os.environ["PORT"])), Site)
+server = http.server.ThreadingHTTPServer(("127.0.0.1", 0), Site)
 threading.Thread(target=server.serve_forever, daemon=True).start()
 with tempfile.TemporaryDirectory(ignore_cleanup_errors=True) as profile:
     with start_chromium(profile) as chromium:
