@@ -8,20 +8,13 @@ It's written in Stet, whose pages are experimental. It has only been tried in Ch
     stet prove --thorough
     stet test --thorough --scripts    # needs Chromium and Python
 
-## Questions for the owner
-
-1. **Should a painting be kept without being saved?** "Jump again", "New landscape" and a reload all discard it. "Jump again" has the focus, so someone who taps Space through the ending discards theirs as soon as it's hung. The page could keep the last one, or ask first.
-2. **Should a stall pause the game?** The ropes go on for a tenth of a second. From about the 90th rope, that can be the whole time for which the ring is red, so someone who didn't press is caught without seeing it. A pause would break their rhythm instead.
-3. **Should a tap that comes down on the rope be spared?** That happens to one made in about 1% of a beat, some way before the cue, whether from standing or from a rebound. The rope does catch visibly.
-4. **Should the keyboard steer?** Space always aims at the mark, so only a pointer can paint elsewhere. The arrow keys could.
-5. **Should every pointer count as an aim?** A nudge of the mouse takes the aim from Space, and the touch that ends a pause steers a jumper who's in the air. Both could be ignored.
-
 ## How to play
 
 - **Aim** at the dashed mark with a mouse or a finger. The marks lay out a composed landscape, but you may land anywhere, and can steer in the air. Of several fingers, the one that pressed last steers.
 - **Press** to spring as the ring round your feet turns red. The higher you are when the rope passes, the fuller the stroke.
 - **Let go** to come down. While you hold on you sink slowly, and a late spring can float over two ropes for two dry strokes.
-- **Space** springs too, and aims for you. **Escape** pauses, and so does leaving the window.
+- **Space** springs too, and aims for you. The aim then stays on the mark until the mouse's button or a finger is next pressed on the paper. The keyboard doesn't steer.
+- **Escape** pauses, and so does leaving the window. A jump that's paused in the air keeps its aim until it lands, whatever ends the pause, even Space, and wherever a pointer goes.
 
 Full strokes on the mark make a streak, which earns a star, a crane, a stag leap, the splits and a somersault. The finished painting can be zoomed, and saved as a PNG. The address names the landscape, so a friend can try the same one.
 
@@ -43,6 +36,8 @@ Only tested:
 
 ### You only trip when a rope visibly catches you
 
+If you're standing at the cue, and a stall would have you caught before any frame has shown the ring red, the game pauses at that cue. A press made in time during the stall still counts, and then nothing pauses. A tap that comes down on the rope trips, since the rope is seen to catch.
+
 Proved:
 - A run only ends with the middle of a rope at the jumper's feet, and those no higher than an ankle. If a rope comes down and the run goes on, it was beneath them.
 - Nobody is caught on the way up, however late they sprang. From the cue on, a standing jumper's press is always a spring.
@@ -53,7 +48,9 @@ Only tested:
 - No words or buttons cover the feet that are caught, in windows from 320 by 300 up, and the view rises from there without a leap.
 - If the page stalls, the ropes go on for a tenth of a second at most, whatever is pressed meanwhile. If the browser can't draw at all, as when its GPU restarts, the game pauses.
 
-### The picture has exactly the strokes that you made
+### The picture has exactly the strokes that you made, and one seal
+
+The seal appears where you fall. By the time the painting hangs, it has moved to the corner that has least ink, and left no trace. Ties go clockwise from the top left. Each building's stroke includes the bank that it stands on, and boats stay on the water.
 
 Proved:
 - Once you've landed or fallen, there's one stroke for each rope that you cleared. A stroke is only added where you come down, and is never changed or lost.
@@ -67,6 +64,10 @@ Only tested:
 - If the browser wipes its canvases, during a run or after it, the same picture is painted again. The test imitates the wipe, on a painting of one mountain.
 - A mountain and a pine show during the run. Worse timing leaves less ink.
 
+### Presses left over from jumping never discard a painting
+
+The ending's three buttons appear once the painting is hung and there has been a lull since the trip: 1.5 seconds in which no press began, of Space, the mouse or a finger. Then they stay. A press that began earlier never works them. A deliberate "Jump again", "New landscape" or reload discards an unsaved painting, without asking.
+
 ### A short run is worth keeping
 
 Nothing is proved about this. It's tested that the first press paints a full mountain, however long it's held. Whether it's handsome was judged by eye. The order of the sounds is tested, but nobody has listened to them.
@@ -76,7 +77,7 @@ Nothing is proved about this. It's tested that the first press paints a full mou
 - One stroke is one whole thing: a mountain, a pine, a building, a boat or a flight of birds. Boats count as rooftops.
 - Missing a mark ends a streak, but not the run. The next mark is brought within reach.
 - A hop that clears no rope paints nothing. If you clear one rope and are caught by the next before you land, the first still paints, where you fall.
-- Drips and splashes leave no trace, and the signature goes where you fell.
+- Drips and splashes leave no trace.
 
 ## The code
 
