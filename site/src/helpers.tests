@@ -7,12 +7,12 @@ import ./session { Session }
 
 pub const window = Point(800.0, 600.0)
 
-// Opens landscape 2, with the ropes waiting for the first press.
-pub fn open_game() -> BrowserTab {
+// Opens a landscape, with the ropes waiting for the first press.
+pub fn open_game(landscape: Int = 2, width: Int = 800, height: Int = 600) -> BrowserTab {
   tab = open_blank_tab()
-  tab.resize(800, 600)
+  tab.resize(width, height)
   tab.set_frame_rate(12)
-  tab.visit("/?landscape=2")
+  tab.visit("/?landscape={landscape}")
   tab.click("Step in")
   wait(400ms)
   tab
