@@ -68,6 +68,8 @@ Only tested:
 
 The ending's three buttons appear once the painting is hung and there has been a lull since the trip: 1.5 seconds in which no press began, of Space, the mouse or a finger. Then they stay. A press that began earlier never works them. A deliberate "Jump again", "New landscape" or reload discards an unsaved painting, without asking.
 
+Nothing is proved about this. It's tested with Space, the mouse and a finger, tapped through the ending or held as the buttons appear.
+
 ### A short run is worth keeping
 
 Nothing is proved about this. It's tested that the first press paints a full mountain, however long it's held. Whether it's handsome was judged by eye. The order of the sounds is tested, but nobody has listened to them.
@@ -77,6 +79,7 @@ Nothing is proved about this. It's tested that the first press paints a full mou
 - One stroke is one whole thing: a mountain, a pine, a building, a boat or a flight of birds. Boats count as rooftops.
 - Missing a mark ends a streak, but not the run. The next mark is brought within reach.
 - A hop that clears no rope paints nothing. If you clear one rope and are caught by the next before you land, the first still paints, where you fall.
+- A lull counts even if it's over before the painting hangs. Any of the mouse's buttons puts it off, anywhere on the page.
 - Drips and splashes leave no trace.
 
 ## The code

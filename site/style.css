@@ -172,6 +172,9 @@ main {
   margin-inline: auto;
 }
 
+/* The buttons keep their room while they wait, so that the painting doesn't move when they come. */
+.gallery .waiting { visibility: hidden }
+
 .hung footer { animation: appear 0.6s }
 .label h2 { margin: 0 0 0.25rem; font-size: 1.5rem; font-style: italic; font-weight: 400 }
 .label p { margin: 0 }

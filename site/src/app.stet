@@ -10,11 +10,12 @@ fn key_down(event: KeyEvent) {
       event.prevent_default()
       play.begin(play.requested_seed())
     }
-    // Once the painting is up, Space presses its buttons, unless it's still down from the last
-    // jump.
-    " " if event.repeat or not play.is_hung => {
+    // Once the ending's buttons are up, Space presses them, unless it's still down from before.
+    " " if event.repeat => event.prevent_default()
+    " " if play.is_before_buttons(event.time_stamp) => {
       event.prevent_default()
-      if not event.repeat { play.press(:space, event.time_stamp) }
+      play.notice_press(event.time_stamp)
+      play.press(:space, event.time_stamp)
     }
     "Escape" => play.pause()
     else => {}
@@ -32,6 +33,7 @@ view Page() {
     class="light"
     on.keydown={key_down(event)}
     on.keyup={if event.key == " " { play.release(:space, event.time_stamp) }}
+    on.pointerdown={play.notice_press(event.time_stamp)}
   >
     <canvas
       class="stage"

@@ -75,6 +75,7 @@ test "the buttons wait for a lull, whatever is tapped, wherever and however slow
     (Control.finger, css("#painting"), 1450),
     (Control.mouse, "New landscape", 1450),
     (Control.mouse, css("#painting"), 500),
+    (Control.mouse, "Zoom in", 1450),
   )
 
   (tab, place) = trip_before(target)
@@ -92,11 +93,11 @@ test "the buttons wait for a lull, whatever is tapped, wherever and however slow
 
   // Now they stay, and work.
   control.tap(tab, place)
-  if target == css("#painting") {
-    wait(200ms)
-    expect buttons(tab) == all_three
-  } else {
+  wait(200ms)
+  if target is "Jump again" | "New landscape" {
     expect text_of(tab, ".count") == "0 strokes"
+  } else {
+    expect buttons(tab) == all_three
   }
 }
 

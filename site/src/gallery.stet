@@ -22,6 +22,12 @@ fn keep_printed(canvas: HTMLCanvasElement) {
   canvas.on_contextrestored(_ => play.print_onto(canvas))
 }
 
+// A finger clicks whatever it's lifted from, even a button that appeared beneath it. A key's click
+// has no count, and app.stet keeps an early Space from making one.
+fn is_deliberate(click: PointerEvent) -> Bool {
+  click.click_count == 0 or not play.is_press_left_over
+}
+
 // This is laid out unseen while the view rises, so that the camera can end exactly where it hangs.
 pub view Gallery(frame: Area) {
   live title = play.current.land.title
@@ -52,16 +58,20 @@ pub view Gallery(frame: Area) {
           "Your longest run: {play.longest_run.value.with_noun("stroke", "strokes")}"
         </p>
       </div>
-      <div class="row">
+      <div class="row" class.waiting={not play.has_buttons}>
         <button
           class="primary"
-          autofocus={play.is_hung}
-          on.click={play.begin(play.current.land.seed)}
+          autofocus={play.has_buttons}
+          on.click={if is_deliberate(event) { play.begin(play.current.land.seed) }}
         >
           "Jump again"
         </button>
-        <button on.click={play.begin(play.random_seed())}>"New landscape"</button>
-        <button on.click={await save_picture()}>"Save picture"</button>
+        <button on.click={if is_deliberate(event) { play.begin(play.random_seed()) }}>
+          "New landscape"
+        </button>
+        <button on.click={if is_deliberate(event) { await save_picture() }}>
+          "Save picture"
+        </button>
       </div>
     </footer>
     <toasts.ToastList/>

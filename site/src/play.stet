@@ -30,6 +30,13 @@ var paper = Sheet()
 pub var frame: Area? = none
 pub live is_hung = ending.rise(@current) == 1.0
 
+// When the ending's buttons appeared, on the frames' clock.
+var buttons_shown_at: F64? = none
+pub live has_buttons = @buttons_shown_at is not none
+
+// Whether the latest press began before then.
+pub var is_press_left_over = false
+
 pub live longest_run = storage.slot("longest-run", 0, shows_notice: false)
 
 // Where the mouse is on the screen. The paper moves beneath it, so it aims afresh in each frame.
@@ -63,6 +70,7 @@ fn lay_out(take fresh: Session) {
   @scenery = Stage(@current, @screen)
   @paper.clear()
   @frame = none
+  @buttons_shown_at = none
   @mouse = none
 }
 
@@ -80,6 +88,19 @@ pub fn point(event: PointerEvent) {
   pixel = Point(event.x, event.y)
   @mouse = if event.touch { none } else { pixel }
   @current.point_at(@scenery.eye.place_at(pixel))
+}
+
+pub fn is_before_buttons(time: F64) -> Bool {
+  shown_at = @buttons_shown_at else return true
+  time < shown_at
+}
+
+// The ending's buttons wait for every press, even one that isn't on the stage.
+pub fn notice_press(time: F64) {
+  if @is_demo { return }
+  play_until(time, is_drawn: false)
+  @current.put_off_lull()
+  @is_press_left_over = is_before_buttons(time)
 }
 
 pub fn press(control: Control, time: F64) {
@@ -134,7 +155,11 @@ pub fn animate(canvas: HTMLCanvasElement) {
     @screen = Point(F64(max(canvas.client_width, 1)), F64(max(canvas.client_height, 1)))
     if @mouse is some(pixel) { @current.point_at(@scenery.eye.place_at(pixel)) }
     if @is_demo { demonstrate_until(now) } else { play_until(now) }
-    if @is_hung { continue }
+    if @is_hung {
+      if @current.has_had_lull() and not @has_buttons { @buttons_shown_at = now }
+      continue
+    }
+
     advance_scene(ms)
     fit_to_screen(pen)
     @scenery.draw(pen, @current, @paper, @screen)

@@ -17,6 +17,9 @@ const pull_of_mark = units(mark_radius) * 1.4
 // From this phase on, even a tap stays up until the rope has passed.
 const first_phase_to_clear = 600
 
+// After a trip, this long without a press means that the player has stopped jumping.
+const lull_ms = 1500.0
+
 pub type Status = waiting | jumping | paused | tripped
 
 pub type Session {
@@ -26,6 +29,8 @@ pub type Session {
   // Where the jumper last stood.
   pub readonly foothold: Spot,
   pub readonly ms_since_trip: F64 = 0.0,
+  // The time since the trip or the latest press after it. Once it's a lull, no press resets it.
+  quiet_ms: F64 = 0.0,
   // While this is none, the jumper aims at the mark, which suits someone with only a keyboard.
   pointed_at: Point? = none,
   spare_ms: F64 = 0.0,
@@ -96,6 +101,12 @@ pub fn Session.pause(edit self) {
   if @status == :jumping { @status = :paused }
 }
 
+pub fn Session.has_had_lull(self) -> Bool { @quiet_ms >= lull_ms }
+
+pub fn Session.put_off_lull(edit self) {
+  if not @has_had_lull() { @quiet_ms = 0.0 }
+}
+
 // A press between two frames moves the game on without its being drawn. However many of those come
 // during a stall, they share one step with the next frame.
 pub fn Session.advance(edit self, elapsed_ms: F64, is_drawn: Bool = true) {
@@ -104,7 +115,11 @@ pub fn Session.advance(edit self, elapsed_ms: F64, is_drawn: Bool = true) {
 
   ms = elapsed_ms.clamp(0.0, @ms_left_in_step)
   @ms_left_in_step = if is_drawn { longest_step_ms } else { @ms_left_in_step - ms }
-  if @status == :tripped { @ms_since_trip += ms }
+  if @status == :tripped {
+    @ms_since_trip += ms
+    @quiet_ms += ms
+  }
+
   if @status != :jumping { return }
 
   @spare_ms += ms
