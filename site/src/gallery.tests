@@ -1,5 +1,5 @@
 import test_tabs { BrowserTab, TestColor, TestFile, becomes_true, css, wait }
-import ./helpers { bare_paper, first_mark, open_game, red_at, stage, text_of }
+import ./helpers { bare_paper, first_mark, jump_well, open_game, red_at, stage, text_of }
 import ./ink/brush { Dab }
 import ./ink/framing
 import ./ink/strokes
@@ -7,7 +7,6 @@ import ./land/landscape { Landscape }
 import ./picture { Picture }
 import ./point { Point, spread }
 import ./rules/game { Stroke }
-import ./rules/tempo { beat_ms }
 import ./scene/poses { sprawl, sprawl_angle }
 
 with test_tabs
@@ -186,17 +185,6 @@ fn Model.expect_shown(self, saved: Picture, place: Point) {
   is_seal = (place - @fall).length() < 115.0 and saved.red(x, y) > saved.green(x, y) + 8
   (darkest, palest) = @reds_near(place)
   expect is_seal or darkest - 14.0 <= F64(saved.red(x, y)) <= palest + 14.0
-}
-
-// Taps on each cue, which comes 730 ticks into its beat. A tick is a thousandth of a beat.
-fn jump_well(tab: BrowserTab, jumps: Int) {
-  var microseconds = 0
-  for beat in 0..jumps {
-    tab.press("space")
-    microseconds += 270 * beat_ms(beat) + 730 * beat_ms(beat + 1)
-    wait(1ms * (microseconds / 1000))
-    microseconds %= 1000
-  }
 }
 
 test "every stroke of a run to the fastest tempo is in the saved picture, and no other ink" {

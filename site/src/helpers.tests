@@ -2,6 +2,7 @@
 import test_tabs { BrowserTab, css, open_blank_tab, wait }
 import ./ink/brush { Dab }
 import ./point { Point }
+import ./rules/tempo { beat_ms }
 import ./scene/camera
 import ./session { Session }
 
@@ -26,6 +27,20 @@ pub fn first_mark() -> Point {
 }
 
 pub fn text_of(tab: BrowserTab, selector: Str) -> Text { tab.texts(css(selector)).join(" | ") }
+
+// The time from the first press. A cue comes 730 ticks into its beat, which has a thousand.
+pub fn ms_to_cue(beat: Int) -> Int {
+  List.filled_by(beat, it => 270 * beat_ms(it) + 730 * beat_ms(it + 1)).sum() / 1000
+}
+
+// Taps on each cue, and waits until `early` before the next.
+pub fn jump_well(tab: BrowserTab, jumps: Int, early: Duration = 0ms) {
+  for beat in 0..jumps {
+    tab.press("space")
+    until_cue = 1ms * (ms_to_cue(beat + 1) - ms_to_cue(beat))
+    wait(if beat + 1 < jumps { until_cue } else { until_cue - early })
+  }
+}
 
 // How many times a shape's edge goes round a place.
 fn winding(shape: [Point], place: Point) -> Int {

@@ -1,0 +1,54 @@
+// A page that draws a frame 3 ms before a cue, and the next one 100 ms later. Every `wait` ends
+// with a frame, so presses in such a gap are left to session.tests and test/mishaps/.
+import math { tau }
+import test_tabs { BrowserTab, TestColor, wait }
+import ./helpers { jump_well, open_game, stage, text_of }
+import ./point { Point, spread }
+import ./scene/camera
+import ./session { Session }
+
+with test_tabs
+
+fn stall_before_cue(strokes: Int) -> BrowserTab {
+  tab = open_game(landscape: 7, width: 240, height: 160)  // A small window is quicker to draw.
+  tab.set_frame_rate(10)
+  jump_well(tab, strokes, early: 3ms)
+  tab.resize(1280, 800)
+  expect text_of(tab, ".count, .hint") == "{strokes} strokes"
+  wait(100ms)
+  tab
+}
+
+// This looks at the ring's front half, once the camera has settled.
+fn shows_red_ring(tab: BrowserTab, strokes: Int) -> Bool {
+  var model = Session(7)
+  while model.run.strokes.size < strokes {
+    model.demonstrate()
+    model.advance(10.0)
+  }
+
+  eye = camera.following(model, Point(1280.0, 800.0))
+  spread(8).all(share => {
+    pixel = eye.project(Point.from_spot(model.run.spot) + Point.at_angle(share * tau / 2.0) * 30.0)
+    tab.color_at(stage(), pixel.x, pixel.y) == TestColor { r: 199, g: 56, b: 42, a: 255 }
+  })
+}
+
+test "a stall that would hide the whole cue pauses there, and a tap is then the spring" {
+  set_time_limit(5m)
+  tab = stall_before_cue(100)
+  expect text_of(tab, ".hint") == "Paused. Press to carry on."
+  wait(1s)
+  expect shows_red_ring(tab, 100)
+  tab.press("space")
+  wait(200ms)
+  expect text_of(tab, ".count, .verdict, .hint") == "101 strokes | Full and true × 101"
+}
+
+test "the same stall doesn't pause a slow rope, whose red ring is shown in time" {
+  set_time_limit(2m)
+  tab = stall_before_cue(10)
+  expect text_of(tab, ".hint") == ""
+  wait(300ms)
+  expect text_of(tab, ".hint") == "Caught by the rope!"
+}
