@@ -66,6 +66,10 @@ pub fn Session.aim(self) -> Spot {
   if is_near { @run.mark } else { place.nearest_spot() }
 }
 
+spec fn is_owed_ring(play: Session) -> Bool {
+  not play.run.is_over and play.run.jumper.motion == :standing and play.run.phase < tempo.cue
+}
+
 // The button works the jumper's legs, and nothing else.
 spec fn is_only_button_changed(before: Game, after: Game) -> Bool {
   (after.beat, after.phase, after.spot, after.mark, after.jumper.lift, after.is_over)
@@ -112,6 +116,13 @@ pub fn Session.put_off_lull(edit self) {
 pub fn Session.advance(edit self, elapsed_ms: F64, is_drawn: Bool = true) {
   claim if old @status != :jumping { identical(@run, old @run) and @status == old @status }
   claim game.keeps_strokes(old @run, @run)
+
+  // The rope doesn't reach someone who is owed the red ring. They're owed it until a frame has them
+  // standing on the cue or after it, which is when the ring is red.
+  claim if is_owed_ring(old self) { not @run.is_over and @run.beat == old @run.beat }
+  claim if is_owed_ring(old self) and not is_owed_ring(self) {
+    is_drawn and @run.jumper.motion == :standing and @run.phase >= tempo.cue
+  }
 
   ms = elapsed_ms.clamp(0.0, @ms_left_in_step)
   @ms_left_in_step = if is_drawn { longest_step_ms } else { @ms_left_in_step - ms }

@@ -96,3 +96,69 @@ test "an aim near the mark hits it, and a wide one lands wide and ends the strea
   expect session.foothold == (if is_hit { mark } else { place.nearest_spot() })
   expect session.streak() == (if is_hit { 1 } else { 0 })
 }
+
+// Plays landscape 7 well, as far as a frame that comes `early` ms before a cue.
+fn before_cue(strokes: Int, early: F64) -> Session {
+  var session = Session { ..Session(7), status: :jumping }
+  for _ in 0..strokes { jump_to_mark(edit session.run) }
+  step = (session.ms_until_cue() - early) / 10.0
+  for _ in 0..10 { session.advance(step) }
+  session
+}
+
+// The cue comes 3 ms into the gap, and the rope at 89.4 ms.
+test "a tap that's made in time during a stall counts, and nothing pauses" {
+  (tapped_at, finish) = each((20.0, strokes.Finish.full), (89.0, strokes.Finish.dry))
+  var session = before_cue(100, 3.0)
+  session.advance(tapped_at, is_drawn: false)
+  tap(edit session)
+  session.advance(100.0 - tapped_at)
+  pass(edit session, 150)
+  expect session.status == :jumping and session.run.strokes.size == 101
+  expect strokes.finish(session.run.strokes[100].clearance) == finish
+}
+
+test "taps that come too late in a stall don't end a pause that hasn't been shown" {
+  var session = before_cue(100, 3.0)
+  for ms in [90.0, 5.0] {
+    session.advance(ms, is_drawn: false)
+    tap(edit session)
+  }
+
+  session.advance(5.0)
+  expect session.status == :paused and session.run.phase == tempo.cue
+  tap(edit session)
+  pass(edit session, 200)
+  expect session.streak() == 101
+}
+
+test "at any tempo, a stall pauses just if it covers both the cue and the rope" {
+  // Something that isn't a spring, such as letting go, can move the game on in the middle.
+  (made, parts) = (each(1, 10, 87, 88, 100, 114, 130), each(1, 2, 7))
+  for early in [-2.0, 0.05, 3.0, 12.0, 25.0, 60.0] {
+    for gap in [16.0, 75.0, 100.0, 5000.0] {
+      var session = before_cue(made, early)
+      for part in 1..=parts { session.advance(gap / F64(parts), is_drawn: part == parts) }
+
+      if min(gap, 100.0) < early + 0.27 * session.beat_ms() {
+        expect session.status == :jumping
+      } else if early < 0.0 {
+        expect session.status == :tripped
+      } else {
+        expect (session.status, session.run.beat, session.run.phase) == (:paused, made, tempo.cue)
+      }
+    }
+  }
+}
+
+test "in a stall, someone who lands before the cue gets the pause, and after it doesn't" {
+  // A tap lasts for 436 ticks, and a tick here for 0.26 ms.
+  (lands_at, status) = each((729, Status.paused), (730, Status.paused), (731, Status.tripped))
+  var session = before_cue(120, 140.0)
+  while session.run.phase < lands_at - 436 { session.advance(0.1) }
+  tap(edit session)
+  pass(edit session, 110)
+  expect session.run.jumper.is_airborne()
+  session.advance(100.0)
+  expect session.status == status
+}
