@@ -40,12 +40,15 @@ If you're standing at the cue, and a stall would have you caught before any fram
 
 Proved:
 - A run only ends with the middle of a rope at the jumper's feet, and those no higher than an ankle. If a rope comes down and the run goes on, it was beneath them.
-- Nobody is caught on the way up, however late they sprang. From the cue on, a standing jumper's press is always a spring.
+- Nobody is caught on the way up, however late they sprang. From the cue until the rope comes, a standing jumper's press is always a spring.
+- The rope doesn't reach someone who stands at its cue until they've sprung, or the page has begun a frame with them standing on the cue or after it.
+- A stall only ever pauses at a standing jumper's cue. After the next frame, a press is the spring.
 - Neither the ropes nor the jumper move during a pause.
 
 Only tested:
 - Both ropes and the jumper are drawn where the rules have them, in each frame of a short run. Either rope is seen on the ankles that it catches, with the jumper in view.
 - No words or buttons cover the feet that are caught, in windows from 320 by 300 up, and the view rises from there without a leap.
+- A standing jumper's ring is red in each frame from the cue on. A stall doesn't pause if the ring is shown in time, if you press in time, or if you land after the cue.
 - If the page stalls, the ropes go on for a tenth of a second at most, whatever is pressed meanwhile. If the browser can't draw at all, as when its GPU restarts, the game pauses.
 
 ### The picture has exactly the strokes that you made, and one seal
@@ -79,6 +82,7 @@ Nothing is proved about this. It's tested that the first press paints a full mou
 - One stroke is one whole thing: a mountain, a pine, a building, a boat or a flight of birds. Boats count as rooftops.
 - Missing a mark ends a streak, but not the run. The next mark is brought within reach.
 - A hop that clears no rope paints nothing. If you clear one rope and are caught by the next before you land, the first still paints, where you fall.
+- A press during a stall that's too late for the rope doesn't end the pause, which you haven't seen yet.
 - A lull counts even if it's over before the painting hangs. Any of the mouse's buttons puts it off, anywhere on the page.
 - Drips and splashes leave no trace.
 

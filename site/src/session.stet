@@ -22,6 +22,10 @@ const lull_ms = 1500.0
 
 pub type Status = waiting | jumping | paused | tripped
 
+// The red ring is due from when a jumper stands at the cue until they spring or a frame is drawn.
+// It's overdue if the rope has come first.
+type RedRing = not_due | due | overdue
+
 pub type Session {
   pub readonly land: Landscape,
   pub readonly run: Game,
@@ -36,9 +40,12 @@ pub type Session {
   spare_ms: F64 = 0.0,
   // How much further the game may go before a frame is drawn.
   ms_left_in_step: F64 = longest_step_ms,
+  red_ring: RedRing = :not_due,
 }
   // The page ends a run by its status, so nothing but a rope may set that.
   claim (@status == :tripped) == @run.is_over
+  claim if @red_ring != :not_due { @run.jumper.motion == :standing and @run.phase >= tempo.cue }
+  claim if @red_ring == :overdue { @status == :paused and @run.phase == tempo.cue }
 
 pub fn Session.new(seed: Seed) -> Session {
   land = Landscape(seed)
@@ -67,7 +74,9 @@ pub fn Session.aim(self) -> Spot {
 }
 
 spec fn is_owed_ring(play: Session) -> Bool {
-  not play.run.is_over and play.run.jumper.motion == :standing and play.run.phase < tempo.cue
+  not play.run.is_over
+    and play.run.jumper.motion == :standing
+    and (play.run.phase < tempo.cue or play.red_ring != :not_due)
 }
 
 // The button works the jumper's legs, and nothing else.
@@ -80,27 +89,34 @@ spec fn is_only_button_changed(before: Game, after: Game) -> Bool {
 pub fn Session.press(edit self) {
   claim is_only_button_changed(old @run, @run)
 
-  // From the cue on, a standing jumper's press is always a spring, even if it ends a pause.
+  // From the cue until the rope comes, a standing jumper's press is always a spring, even if it
+  // ends a pause.
   claim if not @run.is_over and old @run.jumper.motion == :standing and @run.phase >= tempo.cue {
-    @run.jumper.motion == :springing and @status == :jumping
+    old @red_ring == :overdue or (@run.jumper.motion == :springing and @status == :jumping)
   }
 
-  if @status == :tripped { return }
+  claim if is_owed_ring(old self) { is_owed_ring(self) or @run.jumper.motion == :springing }
+
+  // A press that's too late for the rope mustn't end a stall's pause before that has been seen.
+  if @status == :tripped or @red_ring == :overdue { return }
 
   // The press that ends a pause is only a spring if the jumper needs one.
   if @status != :paused or @run.phase >= first_phase_to_clear { @run.press() }
   @status = :jumping
+  @red_ring = :not_due
 }
 
 // A jumper who is paused while floating goes on floating, on the press that ends the pause.
 pub fn Session.release(edit self) {
   claim is_only_button_changed(old @run, @run)
+  claim is_owed_ring(self) == is_owed_ring(old self)
 
   if @status == :jumping { @run.release() }
 }
 
 pub fn Session.pause(edit self) {
   claim @status != :jumping and identical(@run, old @run)
+  claim is_owed_ring(self) == is_owed_ring(old self)
 
   if @status == :jumping { @status = :paused }
 }
@@ -124,6 +140,13 @@ pub fn Session.advance(edit self, elapsed_ms: F64, is_drawn: Bool = true) {
     is_drawn and @run.jumper.motion == :standing and @run.phase >= tempo.cue
   }
 
+  // The game only pauses itself at a standing jumper's cue, and a frame lets a press end that.
+  claim if old @status == :jumping and @status == :paused {
+    @run.jumper.motion == :standing and @run.phase == tempo.cue
+  }
+
+  claim if is_drawn { @red_ring == :not_due }
+
   ms = elapsed_ms.clamp(0.0, @ms_left_in_step)
   @ms_left_in_step = if is_drawn { longest_step_ms } else { @ms_left_in_step - ms }
   if @status == :tripped {
@@ -131,15 +154,38 @@ pub fn Session.advance(edit self, elapsed_ms: F64, is_drawn: Bool = true) {
     @quiet_ms += ms
   }
 
-  if @status != :jumping { return }
-
-  @spare_ms += ms
+  if @status == :jumping { @spare_ms += ms }
   while @spare_ms >= @tick_ms() and @status == :jumping {
+    invariant if is_owed_ring(old self) { is_owed_ring(self) and @run.beat == old @run.beat }
+
     @spare_ms -= @tick_ms()
-    @run.tick(@aim())
-    if not @run.jumper.is_airborne() { @foothold = @run.spot }
-    if @run.is_over { @status = :tripped }
+    if @would_catch_unwarned() { @pause_at_cue() } else { @tick() }
   }
+
+  if is_drawn { @red_ring = :not_due }
+}
+
+fn Session.would_catch_unwarned(self) -> Bool {
+  @red_ring == :due and @run.phase == ticks_per_beat - 1
+}
+
+fn Session.tick(edit self) {
+  proved require @status == :jumping and not @would_catch_unwarned()
+
+  @run.tick(@aim())
+  if not @run.jumper.is_airborne() { @foothold = @run.spot }
+  if @run.jumper.motion == :standing and @run.phase == tempo.cue { @red_ring = :due }
+  if @run.is_over { @status = :tripped }
+}
+
+// The ropes went on past the cue in case a press came in time. No frame has shown that.
+fn Session.pause_at_cue(edit self) {
+  proved require @would_catch_unwarned()
+
+  @run.turn_back_to_cue()
+  @status = :paused
+  @red_ring = :overdue
+  @spare_ms = 0.0
 }
 
 pub fn Session.beat_ms(self) -> F64 { F64(tempo.beat_ms(@run.beat)) }

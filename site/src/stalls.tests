@@ -15,7 +15,9 @@ fn stall_before_cue(strokes: Int) -> BrowserTab {
   jump_well(tab, strokes, early: 3ms)
   tab.resize(1280, 800)
   expect text_of(tab, ".count, .hint") == "{strokes} strokes"
+  tab.set_frame_rate(1)  // This keeps the regular frames out of the gap.
   wait(100ms)
+  tab.set_frame_rate(10)
   tab
 }
 

@@ -63,6 +63,13 @@ pub fn Game.release(edit self) {
   if not @is_over { @jumper.release() }
 }
 
+// Only the ropes move while the jumper stands, so there's nothing else to put back.
+pub fn Game.turn_back_to_cue(edit self) {
+  proved require @jumper.motion == :standing and @phase >= tempo.cue
+
+  @phase = tempo.cue
+}
+
 pub fn Game.tick(edit self, aim: Spot) {
   claim if old @is_over { identical(self, old self) }
 
