@@ -1,6 +1,6 @@
 // In these tests the first rope passes at 378 ms, a tap lands at 604 ms, the next cue is at 1,371
 // ms and the second rope passes at 1,738 ms.
-import test_tabs { TestColor, wait }
+import test_tabs { BrowserTab, TestColor, wait }
 import ./helpers { first_mark, open_game, stage, text_of }
 import ./point { Point }
 import ./scene/camera
@@ -93,6 +93,31 @@ test "a finger steers just if it made the latest press" {
   wait(1900ms)
   expect text_of(tab, ".verdict")
     == (if latest == "finger {moved}" { "Full, but off the mark" } else { "Full and true" })
+}
+
+// In a large window, this is far from landscape 7's first marks.
+const corner = Point(100.0, 700.0)
+
+fn open_large() -> BrowserTab { open_game(landscape: 7, width: 1280, height: 800) }
+
+fn click_at(tab: BrowserTab, place: Point) {
+  tab.point_at(stage(), place.x, place.y)
+  tab.pointer_down()
+  tab.pointer_up()
+}
+
+test "a nudge of the mouse doesn't take the aim from Space, but a click does" {
+  set_time_limit(2m)
+  tab = open_large()
+  tab.point_at(stage(), corner.x, corner.y)
+  tab.press("space")
+  wait(100ms)
+  tab.point_at(stage(), corner.x + 1.0, corner.y)
+  wait(1271ms)
+  expect text_of(tab, ".count, .verdict") == "1 stroke | Full and true"
+  click_at(tab, corner)
+  wait(800ms)
+  expect text_of(tab, ".count, .verdict") == "2 strokes | Full, but off the mark"
 }
 
 test "an interrupted jump waits, and then carries on" {
