@@ -120,6 +120,46 @@ test "a nudge of the mouse doesn't take the aim from Space, but a click does" {
   expect text_of(tab, ".count, .verdict") == "2 strokes | Full, but off the mark"
 }
 
+test "the mouse steers just if the latest press wasn't Space" {
+  set_time_limit(3m)
+  earlier = each("space", "click")
+  latest = each("space", "held space", "click", "finger")
+  tab = open_game()
+  for press in [earlier, latest] {
+    match press {
+      "space" => tab.press("space")
+      "held space" => tab.key_down("space")
+      "click" => click_at(tab, first_mark())
+      else => tab.finger_down(stage(), first_mark().x, first_mark().y)
+    }
+
+    wait(50ms)
+  }
+
+  tab.right_click(stage())
+  for step in 0..9 {
+    tab.point_at(stage(), 100.0, 300.0 + 20.0 * F64(step))
+    wait(200ms)
+  }
+
+  expect text_of(tab, ".verdict")
+    == (if latest.ends_with("space") { "Full and true" } else { "Full, but off the mark" })
+}
+
+test "Space keeps the aim through a landing, for a jump that it has already asked for" {
+  set_time_limit(2m)
+  tab = open_game()
+  tab.press("space")
+  wait(550ms)
+  tab.key_down("space")
+  wait(200ms)
+  tab.point_at(stage(), 400.0, 20.0)
+  wait(1000ms)
+  tab.key_up("space")
+  wait(400ms)
+  expect text_of(tab, ".count, .verdict") == "2 strokes | Dry and ragged"
+}
+
 test "an interrupted jump waits, and then carries on" {
   set_time_limit(2m)
   interruption = each("escape", "another tab", "a call")
