@@ -30,7 +30,7 @@ Proved:
 - The ropes don't wait for that jump, and it's no faster than any other. They never slow down.
 
 Only tested:
-- The marks follow the landscape's plan, and pointing at one aims at it.
+- The marks follow the landscape's plan, and pointing at one aims at it. After Space, moving the mouse doesn't take the aim.
 - Each mark is drawn, in the frames of two short runs. A far one can appear beyond the screen's edge, but it's in view by the cue, or at once if the cue has gone, unless you've already jumped away. That's tested on generated play, on three screens.
 - The mark is still drawn where it's aimed at after the window is resized or zoomed.
 

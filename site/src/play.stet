@@ -42,6 +42,9 @@ pub live longest_run = storage.slot("longest-run", 0, shows_notice: false)
 // Where the mouse is on the screen. The paper moves beneath it, so it aims afresh in each frame.
 var mouse: Point? = none
 
+// After a press of Space, no pointer steers until one is pressed.
+var is_space_aiming = false
+
 // Only the latest press can end a jump, and no other finger steers, so two thumbs can take turns.
 pub type Control = space | pointer(id: Int)
 var holder: Control? = none
@@ -72,6 +75,7 @@ fn lay_out(take fresh: Session) {
   @frame = none
   @buttons_shown_at = none
   @mouse = none
+  @is_space_aiming = false
 }
 
 // Presses call this too, so that they count from when they happened and not from the next frame.
@@ -84,7 +88,8 @@ fn play_until(time: F64, is_drawn: Bool = true) {
 }
 
 pub fn point(event: PointerEvent) {
-  if @is_demo or (event.touch and @holder != Control.pointer(event.id)) { return }
+  if @is_demo or @is_space_aiming { return }
+  if event.touch and @holder != Control.pointer(event.id) { return }
   pixel = Point(event.x, event.y)
   @mouse = if event.touch { none } else { pixel }
   @current.point_at(@scenery.eye.place_at(pixel))
@@ -107,7 +112,8 @@ pub fn press(control: Control, time: F64) {
   // The second half of a double click on "Step in" shouldn't be the first jump.
   if @is_demo or (control != :space and time < @begun_at + double_click_ms) { return }
   play_until(time, is_drawn: false)
-  if control == :space {
+  @is_space_aiming = control == :space
+  if @is_space_aiming {
     @mouse = none
     @current.point_at(none)
   }
