@@ -182,6 +182,34 @@ test "an interrupted jump waits, and then carries on" {
   expect text_of(tab, ".count") == "1 stroke"
 }
 
+fn large_mark() -> Point {
+  fresh = Session(7)
+  camera.following(fresh, Point(1280.0, 800.0)).project(Point.from_spot(fresh.run.mark))
+}
+
+test "touching a corner to end a pause doesn't drag the jumper there" {
+  set_time_limit(2m)
+  tab = open_large()
+  tab.press("space")
+  wait(100ms)
+  tab.press("escape")
+  tab.finger_down(stage(), corner.x, corner.y)
+  tab.finger_up()
+  wait(700ms)
+  expect text_of(tab, ".count, .verdict") == "1 stroke | Full and true"
+}
+
+test "nor does clicking a corner to end a pause" {
+  set_time_limit(2m)
+  tab = open_large()
+  click_at(tab, large_mark())
+  wait(100ms)
+  tab.press("escape")
+  click_at(tab, corner)
+  wait(700ms)
+  expect text_of(tab, ".count, .verdict") == "1 stroke | Full and true"
+}
+
 test "a key that's still held doesn't end a pause by repeating" {
   set_time_limit(2m)
   tab = open_game()
