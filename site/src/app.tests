@@ -210,6 +210,20 @@ test "nor does clicking a corner to end a pause" {
   expect text_of(tab, ".count, .verdict") == "1 stroke | Full and true"
 }
 
+test "a paused jump that was aimed wide stays wide, even if Space ends the pause" {
+  set_time_limit(2m)
+  tab = open_game()
+  click_at(tab, first_mark() + Point(200.0, 0.0))
+  wait(100ms)
+  tab.press("escape")
+  tab.press("space")
+  wait(1271ms)
+  expect text_of(tab, ".count, .verdict") == "1 stroke | Full, but off the mark"
+  tab.press("space")
+  wait(700ms)
+  expect text_of(tab, ".count, .verdict") == "2 strokes | Full and true"
+}
+
 test "a key that's still held doesn't end a pause by repeating" {
   set_time_limit(2m)
   tab = open_game()

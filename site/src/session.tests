@@ -85,6 +85,52 @@ test "letting go during a pause doesn't drop a floating jumper" {
   expect session.run.jumper.motion == :falling
 }
 
+// The first jump lasts for at least 604 ms. An aim of none is Space's.
+type FlightTime = Int where 0 <= it < 600
+
+test "a jump that's paused in the air goes as it would have, and the next is aimed afresh" (
+  aim: Spot?,
+  paused_at: FlightTime,
+  is_held: Bool,
+  strays: List<Spot?>,
+  next_aim: Spot,
+) {
+  var session = Session(1)
+  session.point_at(aim.map(it => Point.from_spot(it)))
+  if is_held { session.press() } else { tap(edit session) }
+  pass(edit session, paused_at)
+
+  var undisturbed = copy session
+  session.pause()
+  if is_held { session.press() } else { tap(edit session) }
+  for frame in 0..160 {
+    if strays.get(frame) is some(stray) { session.point_at(stray.map(it => Point.from_spot(it))) }
+    session.advance(10.0)
+    undisturbed.advance(10.0)
+    expect session.run == undisturbed.run
+    if not session.run.jumper.is_airborne() { break }
+  }
+
+  session.point_at(Point.from_spot(next_aim))
+  undisturbed.point_at(Point.from_spot(next_aim))
+  expect session.run.strokes.size == 1 and session.aim() == undisturbed.aim()
+}
+
+test "a pause on the ground leaves the aim free, and so does a rebound from a paused jump" {
+  paused_at = each(300, 1400)
+  var session = Session(1)
+  tap(edit session)
+  pass(edit session, paused_at)
+  session.pause()
+  tap(edit session)
+  pass(edit session, 200)
+  session.press()
+  session.point_at(Point(0.0, 0.0))
+  pass(edit session, 200)
+  expect session.run.strokes.size == 1 and session.run.jumper.is_airborne()
+  expect session.aim() == Spot { x: 0, y: 0 }
+}
+
 test "an aim near the mark hits it, and a wide one lands wide and ends the streak" {
   (wide, is_hit) = each((70.0, true), (90.0, false))
   var session = Session(1)
