@@ -31,6 +31,7 @@ Proved:
 
 Only tested:
 - The marks follow the landscape's plan, and pointing at one aims at it. After Space, moving the mouse doesn't take the aim.
+- A jump that's paused in the air lands where it would have, and the next is aimed as usual.
 - Each mark is drawn, in the frames of two short runs. A far one can appear beyond the screen's edge, but it's in view by the cue, or at once if the cue has gone, unless you've already jumped away. That's tested on generated play, on three screens.
 - The mark is still drawn where it's aimed at after the window is resized or zoomed.
 

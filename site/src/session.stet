@@ -37,6 +37,8 @@ pub type Session {
   quiet_ms: F64 = 0.0,
   // While this is none, the jumper aims at the mark, which suits someone with only a keyboard.
   pointed_at: Point? = none,
+  // A jump that's paused keeps this aim until it lands.
+  kept_aim: Spot? = none,
   spare_ms: F64 = 0.0,
   // How much further the game may go before a frame is drawn.
   ms_left_in_step: F64 = longest_step_ms,
@@ -68,6 +70,7 @@ pub fn Session.demonstrate(edit self) {
 pub fn Session.point_at(edit self, place: Point?) { @pointed_at = place }
 
 pub fn Session.aim(self) -> Spot {
+  if @kept_aim is some(kept) { return kept }
   place = @pointed_at else return @run.mark
   is_near = (place - Point.from_spot(@run.mark)).length() <= pull_of_mark
   if is_near { @run.mark } else { place.nearest_spot() }
@@ -118,7 +121,9 @@ pub fn Session.pause(edit self) {
   claim @status != :jumping and identical(@run, old @run)
   claim is_owed_ring(self) == is_owed_ring(old self)
 
-  if @status == :jumping { @status = :paused }
+  if @status != :jumping { return }
+  @status = :paused
+  if @run.jumper.motion != :standing { @kept_aim = @aim() }
 }
 
 pub fn Session.has_had_lull(self) -> Bool { @quiet_ms >= lull_ms }
@@ -173,7 +178,11 @@ fn Session.tick(edit self) {
   proved require @status == :jumping and not @would_catch_unwarned()
 
   @run.tick(@aim())
-  if not @run.jumper.is_airborne() { @foothold = @run.spot }
+  if not @run.jumper.is_airborne() {
+    @foothold = @run.spot
+    @kept_aim = none
+  }
+
   if @run.jumper.motion == :standing and @run.phase == tempo.cue { @red_ring = :due }
   if @run.is_over { @status = :tripped }
 }

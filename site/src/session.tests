@@ -85,7 +85,7 @@ test "letting go during a pause doesn't drop a floating jumper" {
   expect session.run.jumper.motion == :falling
 }
 
-// The first jump lasts for at least 604 ms. An aim of none is Space's.
+// The first jump lasts for 604 ms, or 1,692 ms if it's held. An aim of none is Space's.
 type FlightTime = Int where 0 <= it < 600
 
 test "a jump that's paused in the air goes as it would have, and the next is aimed afresh" (
@@ -103,7 +103,7 @@ test "a jump that's paused in the air goes as it would have, and the next is aim
   var undisturbed = copy session
   session.pause()
   if is_held { session.press() } else { tap(edit session) }
-  for frame in 0..160 {
+  for frame in 0..170 {
     if strays.get(frame) is some(stray) { session.point_at(stray.map(it => Point.from_spot(it))) }
     session.advance(10.0)
     undisturbed.advance(10.0)
