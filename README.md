@@ -65,6 +65,7 @@ Proved:
 Only tested:
 - The page gives the sheet the run's strokes, and their ink reaches the canvas. Sampled pixels match a model in two short runs, and in the saved picture of a run of 118 strokes, each of which is looked for. The model takes a stroke's shapes from the game's own code.
 - The saved picture is the one on the wall. The frame cuts off no ink, and the signature is the fallen jumper's outline.
+- The seal shows where the jumper falls, and ends in the corner with least ink. Nothing else is red in the saved pictures of 1 and 118 strokes.
 - If the browser wipes its canvases, during a run or after it, the same picture is painted again. The test imitates the wipe, on a painting of one mountain.
 - A mountain and a pine show during the run. Worse timing leaves less ink.
 
@@ -86,6 +87,7 @@ Nothing is proved about this. It's tested that the first press paints a full mou
 - A press during a stall that's too late for the rope doesn't end the pause, which you haven't seen yet.
 - A lull counts even if it's over before the painting hangs. Any of the mouse's buttons puts it off, anywhere on the page.
 - Drips and splashes leave no trace.
+- A corner is the seal's square and a margin round it. The picture is trimmed to the ink alone, wherever you fell.
 
 ## The code
 
@@ -93,7 +95,7 @@ Nothing is proved about this. It's tested that the first press paints a full mou
 |-|-|
 | rules/ | A run, in whole numbers, with its claims |
 | land/ | The landscape that a seed plans |
-| ink/ | The shapes that each stroke leaves, and their queue for the paper |
+| ink/ | The shapes that each stroke leaves, their queue for the paper, the frame and the seal's corner |
 | scene/ | The camera, the people and the canvas |
 | session.stet, play.stet | The clock and the aim, and the page's state |
 | app.stet, welcome.stet, hud.stet, gallery.stet | The views |

@@ -21,5 +21,9 @@ pub fn Area.including(self, place: Point) -> Area {
   }
 }
 
+pub fn Area.nearest_to(self, place: Point) -> Point {
+  Point(place.x.clamp(@from.x, @to.x), place.y.clamp(@from.y, @to.y))
+}
+
 // This is inside out, so that including a place in it gives just that place.
 pub const nothing = Area { from: Point(1e9, 1e9), to: Point(-1e9, -1e9) }

@@ -2,8 +2,9 @@ import test_tabs { BrowserTab, TestColor, TestFile, becomes_true, css, wait }
 import ./helpers { bare_paper, first_mark, jump_well, open_game, red_at, stage, text_of }
 import ./ink/brush { Dab }
 import ./ink/framing
+import ./ink/sealing
 import ./ink/strokes
-import ./land/landscape { Landscape }
+import ./land/landscape { Landscape, Seed }
 import ./picture { Picture }
 import ./point { Point, spread }
 import ./rules/game { Stroke }
@@ -17,12 +18,12 @@ fn color_on(tab: BrowserTab, frame: Area, place: Point) -> TestColor {
 }
 
 // A model of a painting, with the ink of each stroke.
-data Model { inks: List<Ink>, fall: Point, frame: Area }
+data Model { inks: List<Ink>, seal: Point, frame: Area }
 data Ink { dabs: List<Dab>, bounds: Area }
 
-// The painting that strokes of these clearances make on landscape 2's marks.
-fn Model.new(clearances: [Int]) -> Model {
-  land = Landscape(2)
+// The painting that strokes of these clearances make on a landscape's marks.
+fn Model.new(clearances: [Int], seed: Seed = 2) -> Model {
+  land = Landscape(seed)
   var inks = List<Ink>(), inked = area.nothing
   for beat, clearance in clearances {
     stroke = Stroke { spot: land.route().stop(beat), clearance, is_on_mark: true }
@@ -32,16 +33,16 @@ fn Model.new(clearances: [Int]) -> Model {
     inks.push(ink)
   }
 
-  fall = Point.from_spot(land.route().stop(clearances.size - 1))
-  Model { inks, fall, frame: framing.frame(inked, fall) }
+  frame = framing.frame(inked)
+  Model { inks, seal: sealing.place(inks.flat_map(ink => ink.dabs), frame), frame }
 }
 
 // Reads the picture back, and compares it with the model.
 fn expect_painting(tab: BrowserTab, clearances: [Int]) {
-  Model { inks, fall, frame } = Model(clearances)
+  Model { inks, seal, frame } = Model(clearances)
   dabs = inks.flat_map(ink => ink.dabs)
-  seal = color_on(tab, frame, fall + Point(74.0, 0.0))
-  expect seal.r > seal.g + 80
+  border = color_on(tab, frame, seal + Point(74.0, 0.0))
+  expect border.r > border.g + 80
 
   var inky_places = 0
   for cell in 0..336 {
@@ -51,7 +52,7 @@ fn expect_painting(tab: BrowserTab, clearances: [Int]) {
 
     // The model knows nothing of the seal, or of how a canvas blends the pixels along an edge.
     nearby = Area.around(place, Point(3.0, 3.0)).corners()
-    if (place - fall).length() < 115.0 or nearby.any(it => not red_at(dabs, it).is_near(red, 5.0)) {
+    if (place - seal).length() < 115.0 or nearby.any(it => not red_at(dabs, it).is_near(red, 5.0)) {
       continue
     }
 
@@ -115,7 +116,7 @@ test "the signature is the outline of the sprawled jumper" {
   for limb in [sprawl.arms.0, sprawl.arms.1, sprawl.legs.0, sprawl.legs.1] {
     past_tip = limb.tip + Point.at_angle((limb.tip - limb.joint).angle()) * 7.0
     for (part, is_outline) in [(limb.joint, false), (limb.tip, false), (past_tip, true)] {
-      color = color_on(tab, model.frame, model.fall + (part - poses.pivot).turned(sprawl_angle))
+      color = color_on(tab, model.frame, model.seal + (part - poses.pivot).turned(sprawl_angle))
       expect (color.r > color.g + 40) == is_outline
     }
   }
@@ -146,6 +147,49 @@ test "the saved picture is the painting on the wall" {
   }
 
   expect inky_places >= 8
+}
+
+// The smallest box round the picture's red pixels.
+fn bounds_of_red(saved: Picture) -> Area {
+  var red = area.nothing
+  for y in 0..saved.height {
+    for x in 0..saved.width {
+      if saved.red(x, y) > saved.green(x, y) + 12 { red = red.including(Point(F64(x), F64(y))) }
+    }
+  }
+
+  red
+}
+
+// A seal's border is 156 units across, which is 187 pixels.
+fn is_one_seal(red: Area) -> Bool { (red.size() - Point(187.0, 187.0)).length() < 3.0 }
+
+test "after one jump, the whole seal is on bare paper in a corner, and nothing else is red" {
+  set_time_limit(2m)
+  tab = open_game(landscape: 7, width: 1280, height: 800)
+  paint_one_mountain(tab)
+  saved = Picture.from_png(save(tab).body)
+  red = bounds_of_red(saved)
+  expect is_one_seal(red) and (red.from - Point(50.0, 50.0)).length() < 2.0
+
+  // Ink is gray, and the seal's own red is 199.
+  for y in 40..250 {
+    for x in 40..250 {
+      expect saved.red(x, y) > (if saved.red(x, y) > saved.green(x, y) + 12 { 195 } else { 225 })
+    }
+  }
+
+  frame = Model([830], seed: 7).frame
+  var shown = area.nothing
+  for down in 6..940 by 40 {
+    for across in 6..1400 by 40 {
+      offset = Point(F64(across), F64(down))
+      color = color_on(tab, frame, frame.from + offset)
+      if color.r > color.g + 12 { shown = shown.including(offset) }
+    }
+  }
+
+  expect shown == Area { from: Point(46.0, 46.0), to: Point(166.0, 166.0) }
 }
 
 // The darkest and the palest red within a pixel of a place. The canvas blends them.
@@ -182,7 +226,7 @@ fn Model.telling_place(self, beat: Int) -> Point {
 fn Model.expect_shown(self, saved: Picture, place: Point) {
   pixel = (place - @frame.from) * (F64(saved.width) / @frame.size().x)
   (x, y) = (pixel.x.to_int_clamped(0, saved.width - 1), pixel.y.to_int_clamped(0, saved.height - 1))
-  is_seal = (place - @fall).length() < 115.0 and saved.red(x, y) > saved.green(x, y) + 8
+  is_seal = (place - @seal).length() < 115.0 and saved.red(x, y) > saved.green(x, y) + 8
   (darkest, palest) = @reds_near(place)
   expect is_seal or darkest - 14.0 <= F64(saved.red(x, y)) <= palest + 14.0
 }
@@ -200,6 +244,7 @@ test "every stroke of a run to the fastest tempo is in the saved picture, and no
   (model, saved) = (Model(List.filled(118, 830)), Picture.from_png(save(tab).body))
   size = model.frame.size()
   expect (Point(F64(saved.width), F64(saved.height)) - size * 1.2).length() < 1.0
+  expect is_one_seal(bounds_of_red(saved))
   for beat in 0..118 { model.expect_shown(saved, model.telling_place(beat)) }
   for down in spread(30) {
     for across in spread(50) {

@@ -1,7 +1,9 @@
 // These read the stage back as a game is played, and look for what the rules say is there.
 import math { tau }
 import test_tabs { BrowserTab, TestColor, css, wait }
+import ./area
 import ./helpers { open_game, red_at, text_of }
+import ./ink/framing
 import ./ink/strokes
 import ./point { spread, units }
 import ./rules/ropes { Rope }
@@ -152,6 +154,45 @@ test "a pine doesn't wait for the end of the run either" {
 
   // The jumper stands in front of the lower half, and the tip is too thin to be dark.
   for place in core[24..30] { expect twin.color_over(place).r < 100 }
+}
+
+// The seal is speckled, and the ropes lie across it, so this asks to see some of each side.
+fn shows_seal(tab: BrowserTab, eye: camera.Camera, middle: Point) -> Bool {
+  border = Area.around(middle, Point(148.0, 148.0)).corners()
+  [0, 1, 2, 3].all(side => {
+    [0.1, 0.5, 0.9].any(share => {
+      pixel = eye.project(border[side].toward(border[(side + 1) % 4], share))
+      color = tab.color_at(helpers.stage(), pixel.x, pixel.y)
+      color.r > color.g + 80
+    })
+  })
+}
+
+test "the seal appears where the jumper falls, and has left for its corner before the hanging" {
+  set_time_limit(3m)
+  var twin = Twin()
+  twin.play(1, 0.0, _ => {})
+  fall = Point.from_spot(twin.model.run.spot)
+  for _ in 0..13 {
+    expect shows_seal(twin.tab, twin.scene.eye, fall) == (ending.fall(twin.model) == 1.0)
+    twin.next_frame()
+  }
+
+  wait(2200ms)
+  expect text_of(twin.tab, ".contents") == ""
+  wait(100ms)
+
+  // The stage still has the last frame of the rise.
+  var inked = area.nothing
+  for dab in strokes.dabs(twin.model.land, 0, twin.model.run.strokes[0]) {
+    inked = framing.with_dab(inked, dab)
+  }
+
+  (kept, box) = (framing.frame(inked), twin.tab.bounding_box(css("#painting")))
+  opening = Area { from: Point(box.x, box.y), to: Point(box.x + box.width, box.y + box.height) }
+  eye = camera.overhead(kept, opening)
+  expect shows_seal(twin.tab, eye, kept.from + Point(120.0, 120.0))
+  expect not shows_seal(twin.tab, eye, fall)
 }
 
 test "the view rises until the painting lies just where it will hang" {

@@ -1,8 +1,10 @@
-// The sheet of paper isn't on the page, so this finds it as it's drawn on the stage.
-let sheet;
+// The sheet of paper and the seal aren't on the page, so this finds them as they're drawn on the
+// stage. Only the seal is square.
+let sheet, seal;
 const stagePen = find(".stage").getContext("2d");
 stagePen.drawImage = (image, ...place) => {
-  sheet = image;
+  if (image.width == image.height) seal = image;
+  else sheet = image;
   CanvasRenderingContext2D.prototype.drawImage.call(stagePen, image, ...place);
 };
 
@@ -20,7 +22,7 @@ async function wipe(canvases, ms = 100) {
   }
 }
 
-const everyCanvas = () => [...document.querySelectorAll("canvas"), sheet];
+const everyCanvas = () => [...document.querySelectorAll("canvas"), sheet, seal];
 
 // Paints one mountain, has the mishap as soon as `moment` is on the page, and returns the picture.
 async function paint(moment, mishap) {
@@ -47,6 +49,7 @@ for (const [moment, mishap] of [
   [".hung", () => wipe([find("#painting")])],
   [".hung", () => wipe(everyCanvas())],
   [".gallery", () => wipe(everyCanvas())],
+  [".gallery", () => wipe([seal, find("#painting")])],
   [".verdict", () => wipe([sheet])],
   [".verdict", wipeForSeveralRopes],
 ]) {

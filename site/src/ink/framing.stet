@@ -6,7 +6,6 @@ import ./brush { Dab }
 // The paper goes on past the jumper's field, so that a stroke made at the edge has room.
 pub const whole_paper = Area { from: Point(-860.0, -580.0), to: Point(3260.0, 1880.0) }
 
-pub const seal_size = 160.0
 const smallest = Point(900.0, 600.0)
 
 pub fn with_dab(inked: Area, dab: Dab) -> Area {
@@ -18,15 +17,13 @@ pub fn with_dab(inked: Area, dab: Dab) -> Area {
   grown
 }
 
-// The paper is trimmed round the ink and the signature, so that a lone mountain fills its picture
-// as well as a whole range does.
-pub fn frame(inked: Area, signed_at: Point) -> Area {
-  seal = Area.around(signed_at, Point(seal_size, seal_size))
-  content = inked.including(seal.from).including(seal.to)
-  width = max(content.size().x + 60.0, smallest.x)
-  height = max(content.size().y + 220.0, smallest.y)
+// The paper is trimmed round the ink, so that a lone mountain fills its picture as well as a whole
+// range does.
+pub fn frame(inked: Area) -> Area {
+  width = max(inked.size().x + 60.0, smallest.x)
+  height = max(inked.size().y + 220.0, smallest.y)
   Area.around(
-    content.middle() - Point(0.0, 40.0),
+    inked.middle() - Point(0.0, 40.0),
     Point(max(width, height), max(height, width / 2.1)),
   )
 }

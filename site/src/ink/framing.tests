@@ -2,6 +2,7 @@ import ../area
 import ../land/landscape { Landscape, Seed }
 import ../rules/game { Stroke }
 import ../rules/spot { Spot, field_height, field_width }
+import ./sealing { seal_size }
 import ./strokes
 
 fn is_inside(bounds: Area, place: Point) -> Bool {
@@ -25,13 +26,13 @@ test "even a stroke in a corner of the field stays on the paper" (seed: Seed) {
   }
 }
 
-test "the frame cuts off no ink" (seed: Seed, first: Stroke, later: Stroke, fall: Spot) {
+test "the frame cuts off no ink" (seed: Seed, first: Stroke, later: Stroke) {
   land = Landscape(seed)
   dabs = strokes.dabs(land, 0, first) + strokes.dabs(land, 1 + seed % 40, later)
   var inked = area.nothing
   for dab in dabs { inked = with_dab(inked, dab) }
 
-  trimmed = frame(inked, Point.from_spot(fall))
-  seal = Area.around(Point.from_spot(fall), Point(seal_size, seal_size))
+  trimmed = frame(inked)
+  seal = Area.around(sealing.place(dabs, trimmed), Point(seal_size, seal_size))
   expect holds(trimmed, dabs) and seal.corners().all(corner => is_inside(trimmed, corner))
 }

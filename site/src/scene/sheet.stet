@@ -1,10 +1,11 @@
 // The sheet of paper, as a canvas on which the ink builds up. Nothing is ever drawn on it but
-// strokes and the signature.
+// strokes. The seal lies loose on it, and is only stamped on a print.
 import browser
 import ../area { Area }
 import ../chance { Dice }
 import ../ink/brush { Dab }
-import ../ink/framing { seal_size, whole_paper }
+import ../ink/framing { whole_paper }
+import ../ink/sealing { seal_size }
 import ../ink/soaking { WetInk }
 import ../land/landscape { Landscape }
 import ../point { Point }
@@ -15,28 +16,38 @@ import ./signature
 // This keeps the canvas under the 16 million pixels that some phones allow.
 pub const pixels_per_unit = 1.2
 
-pub type Sheet { surface: Pen, inked: Area = area.nothing, wet: WetInk = WetInk() }
+pub type Sheet {
+  surface: Pen,
+  inked: Area = area.nothing,
+  wet: WetInk = WetInk(),
+  laid_dabs: List<Dab> = [],
+  pub readonly seal: Pen,
+  // Where the seal belongs, once the painting is finished.
+  pub readonly seal_place: Point? = none,
+}
 
 pub fn Sheet.new() -> Sheet {
   size = whole_paper.size() * pixels_per_unit
   surface = drawing.offscreen(size.x, size.y)
   surface.scale(pixels_per_unit, pixels_per_unit)
   surface.translate(-whole_paper.from.x, -whole_paper.from.y)
-  var sheet = Sheet { surface }
+  var sheet = Sheet { surface, seal: signature.seal() }
   sheet.clear()
   sheet
 }
 
 pub fn Sheet.canvas(self) -> HTMLCanvasElement { @surface.canvas }
 
-// A browser that wipes a canvas also undoes the scale that `new` gave its pen.
+// A browser that wipes a canvas also undoes the scale that its pen was given.
 pub fn Sheet.is_wiped(self) -> Bool {
-  drawing.is_lost(@surface) or @surface.get_transform().is_identity
+  [@surface, @seal].any(pen => drawing.is_lost(pen) or pen.get_transform().is_identity)
 }
 
 pub fn Sheet.clear(edit self) {
   @inked = area.nothing
   @wet = WetInk()
+  @laid_dabs.clear()
+  @seal_place = none
   @surface.fill_style = rice_paper(@surface)
   @surface.fill_rect(
     whole_paper.from.x,
@@ -56,7 +67,7 @@ pub fn Sheet.soak(edit self, land: Landscape, made: [Stroke], ms: F64) {
   @lay_all(@wet.soak(land, made, ms))
 }
 
-// Dries the last of the ink, signs where the jumper fell, and returns the part to keep.
+// Dries the last of the ink, finds the seal its corner, and returns the part to keep.
 pub fn Sheet.finish(edit self, land: Landscape, run: Game) -> Area {
   claim @wet.strokes_seen == run.strokes.size and @wet.dabs.is_empty()
   claim after WetInk.dry(_, _, _) returned dried { Sheet.lay_all(dabs: dried) called }
@@ -64,15 +75,9 @@ pub fn Sheet.finish(edit self, land: Landscape, run: Game) -> Area {
   claim never uses lay except [Sheet.lay_all]
 
   @lay_all(@wet.dry(land, run.strokes))
-  fall = Point.from_spot(run.spot)
-  @surface.draw_image(
-    signature.seal(),
-    fall.x - seal_size / 2.0,
-    fall.y - seal_size / 2.0,
-    seal_size,
-    seal_size,
-  )
-  framing.frame(@inked, fall)
+  frame = framing.frame(@inked)
+  @seal_place = sealing.place(@laid_dabs, frame)
+  frame
 }
 
 pub fn Sheet.print_onto(self, canvas: HTMLCanvasElement, frame: Area) {
@@ -83,6 +88,11 @@ pub fn Sheet.print_onto(self, canvas: HTMLCanvasElement, frame: Area) {
   pen.fill_style = drawing.paper
   pen.fill_rect(0, 0, canvas.width, canvas.height)
   pen.draw_image(@canvas(), corner.x.round(), corner.y.round())
+
+  middle = @seal_place else return
+  size = seal_size * pixels_per_unit
+  stamp = Area.around((middle - frame.from) * pixels_per_unit, Point(size, size))
+  pen.draw_image(@seal.canvas, stamp.from.x, stamp.from.y, size, size)
 }
 
 fn Sheet.lay_all(edit self, dabs: [Dab]) {
@@ -91,6 +101,7 @@ fn Sheet.lay_all(edit self, dabs: [Dab]) {
 
   for dab in dabs {
     @inked = framing.with_dab(@inked, dab)
+    @laid_dabs.push(dab)
     lay(@surface, dab)
   }
 }

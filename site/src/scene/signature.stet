@@ -1,14 +1,14 @@
 // The outline of the fallen jumper, cut as a painter's seal.
 import browser
 import ../chance { Dice }
-import ../ink/framing { seal_size }
+import ../ink/sealing { seal_size }
 import ../point { Point }
 import ./drawing { Pen, fill_oval, stroke_path, vermilion }
 import ./poses { sprawl, sprawl_angle }
 
 const density = 2.0
 
-pub fn seal() -> HTMLCanvasElement {
+pub fn seal() -> Pen {
   pen = drawing.offscreen(seal_size * density, seal_size * density)
   pen.scale(density, density)
   pen.translate(seal_size / 2.0, seal_size / 2.0)
@@ -33,7 +33,7 @@ pub fn seal() -> HTMLCanvasElement {
     )
   }
 
-  pen.canvas
+  pen
 }
 
 fn draw_body(pen: Pen, padding: F64) {

@@ -2,6 +2,7 @@
 import browser
 import ../area { Area }
 import ../ink/framing { whole_paper }
+import ../ink/sealing { seal_size }
 import ../point { Point, ease, mix, spread, units }
 import ../rules/game { mark_radius }
 import ../rules/ropes { Rope }
@@ -13,7 +14,7 @@ import ./ending
 import ./figures
 import ./guides
 import ./poses
-import ./sheet { Sheet, pixels_per_unit }
+import ./sheet { Sheet }
 import ./spray { Spray }
 import ./turners { Turners }
 
@@ -76,6 +77,7 @@ pub fn Stage.draw_wall(self, pen: Pen, play: Session, frame: Area, screen: Point
 
 pub fn Stage.draw(self, pen: Pen, play: Session, paper: Sheet, screen: Point) {
   draw_paper(pen, @eye, paper, screen)
+  @draw_seal(pen, play, paper, screen)
   if play.status != :tripped { guides.draw_underfoot(pen, @eye, play) }
   pen.global_alpha = 1.0 - ease(ending.rise(play), 0.1, 0.6)
   @draw_shadows(pen, play)
@@ -91,19 +93,30 @@ pub fn Stage.draw(self, pen: Pen, play: Session, paper: Sheet, screen: Point) {
   pen.global_alpha = 1
 }
 
-// A 2D canvas has no perspective, so the paper is drawn in thin strips, each at its own scale.
 fn draw_paper(pen: Pen, eye: Camera, paper: Sheet, screen: Point) {
   pen.fill_style = drawing.paper
   pen.fill_rect(0, 0, screen.x, screen.y)
-  canvas = paper.canvas()
+  draw_flat(pen, eye, paper.canvas(), whole_paper, screen)
+}
+
+fn Stage.draw_seal(self, pen: Pen, play: Session, paper: Sheet, screen: Point) {
+  corner = paper.seal_place else return
+  middle = Point.from_spot(play.run.spot).toward(corner, ending.slide(play))
+  draw_flat(pen, @eye, paper.seal.canvas, Area.around(middle, Point(seal_size, seal_size)), screen)
+}
+
+// A 2D canvas has no perspective, so what lies on the ground is drawn in thin strips, each at its
+// own scale.
+fn draw_flat(pen: Pen, eye: Camera, canvas: HTMLCanvasElement, ground: Area, screen: Point) {
+  rows_per_unit = F64(canvas.height) / ground.size().y
   for top in 0..screen.y.to_int_clamped(0, 10_000) by strip_height {
     far = eye.place_at(Point(0.0, F64(top))).y
     near = eye.place_at(Point(0.0, F64(top + strip_height))).y
-    if far < whole_paper.from.y or near > whole_paper.to.y { continue }
+    if near <= ground.from.y or far >= ground.to.y { continue }
 
-    edge = Point(whole_paper.from.x, (far + near) / 2.0)
-    (left, width) = (eye.project(edge).x, whole_paper.size().x * eye.scale_at(edge))
-    (row, rows) = ((far - whole_paper.from.y) * pixels_per_unit, (near - far) * pixels_per_unit)
+    edge = Point(ground.from.x, (far + near) / 2.0)
+    (left, width) = (eye.project(edge).x, ground.size().x * eye.scale_at(edge))
+    (row, rows) = ((far - ground.from.y) * rows_per_unit, (near - far) * rows_per_unit)
     pen.draw_image(canvas, 0, row, canvas.width, rows, left, top, width, strip_height)
   }
 }

@@ -1,0 +1,48 @@
+// Where the seal goes on a finished painting.
+import ../area { Area }
+import ../point { Point }
+import ./brush { Dab, Mist }
+
+pub const seal_size = 160.0
+
+// A corner of the picture is the room for the seal, and for a margin all round it.
+const margin = 40.0
+const corner_size = Point(1.0, 1.0) * (seal_size + 2.0 * margin)
+
+// The middle of the corner that has least ink. Ties go clockwise from the top left.
+pub fn place(dabs: [Dab], frame: Area) -> Point {
+  middles = Area.around(frame.middle(), frame.size() - corner_size).corners()
+
+  // Whole numbers keep the sums' own errors from settling a tie.
+  barest = middles.min_by(middle => {
+    patch = Area.around(middle, corner_size)
+    dabs.sum(dab => ink_within(patch, dab)).round().to_int() else panic("ink is always finite")
+  })
+
+  barest else panic("a frame has corners")
+}
+
+// How many square units of black the dab's ink there would make.
+fn ink_within(patch: Area, dab: Dab) -> F64 {
+  dab.tone * dab.shapes.sum(shape => {
+    area_of(shape.map(corner => squeezed_by(dab.mist, patch.nearest_to(corner))))
+  })
+}
+
+// Squeezes the paper upward as much as the mist thins the ink, so that area measures ink.
+fn squeezed_by(mist: Mist?, corner: Point) -> Point {
+  band = mist else return corner
+  depth = band.bottom - band.top
+  share = ((corner.y - band.top) / depth).clamp(0.0, 1.0)
+  Point(corner.x, min(corner.y, band.top) + depth * share * (1.0 - share / 2.0))
+}
+
+fn area_of(shape: [Point]) -> F64 {
+  var signed = 0.0
+  for i, from in shape {
+    to = shape[(i + 1) % shape.size]
+    signed += (from.x + to.x) / 2.0 * (to.y - from.y)
+  }
+
+  signed.abs()
+}
