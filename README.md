@@ -67,6 +67,7 @@ Only tested:
 - The saved picture is the one on the wall. The frame cuts off no ink, and the signature is the fallen jumper's outline.
 - The seal shows where the jumper falls, and ends in the corner with least ink. Nothing else is red in the saved pictures of 1 and 118 strokes.
 - If the browser wipes its canvases, during a run or after it, the same picture is painted again. The test imitates the wipe, on a painting of one mountain.
+- Every building has ground beneath it, however dry its stroke, and no boat does.
 - A mountain and a pine show during the run. Worse timing leaves less ink.
 
 ### Presses left over from jumping never discard a painting

@@ -223,9 +223,13 @@ fn Model.telling_place(self, beat: Int) -> Point {
   panic("stroke {beat} doesn't show")
 }
 
-fn Model.expect_shown(self, saved: Picture, place: Point) {
+fn Model.pixel_at(self, saved: Picture, place: Point) -> (Int, Int) {
   pixel = (place - @frame.from) * (F64(saved.width) / @frame.size().x)
-  (x, y) = (pixel.x.to_int_clamped(0, saved.width - 1), pixel.y.to_int_clamped(0, saved.height - 1))
+  (pixel.x.to_int_clamped(0, saved.width - 1), pixel.y.to_int_clamped(0, saved.height - 1))
+}
+
+fn Model.expect_shown(self, saved: Picture, place: Point) {
+  (x, y) = @pixel_at(saved, place)
   is_seal = (place - @seal).length() < 115.0 and saved.red(x, y) > saved.green(x, y) + 8
   (darkest, palest) = @reds_near(place)
   expect is_seal or darkest - 14.0 <= F64(saved.red(x, y)) <= palest + 14.0
@@ -250,6 +254,28 @@ test "every stroke of a run to the fastest tempo is in the saved picture, and no
     for across in spread(50) {
       model.expect_shown(saved, model.frame.from + Point(size.x * across, size.y * down))
     }
+  }
+}
+
+test "every building has ground beneath it, which a run that ends before the village hasn't" {
+  set_time_limit(5m)
+  (jumps, label) = each(
+    (21, "8 mountains and 13 pines"),
+    (45, "8 mountains, 13 pines, 11 rooftops and 13 flights of birds"),
+  )
+
+  tab = open_game(landscape: 512, width: 240, height: 160)
+  jump_well(tab, jumps)
+  wait(4s)
+  tab.resize(1280, 800)
+  expect text_of(tab, ".contents") == label
+
+  (model, saved) = (Model(List.filled(jumps, 830), seed: 512), Picture.from_png(save(tab).body))
+  for spot in Landscape(512).route().opening[21..29] {
+    beneath = Point.from_spot(spot) + Point(0.0, 10.0)
+    model.expect_shown(saved, beneath)
+    (x, y) = model.pixel_at(saved, beneath)
+    expect if jumps == 45 { saved.red(x, y) < 220 } else { saved.red(x, y) > 230 }
   }
 }
 

@@ -1,6 +1,6 @@
 // Buildings and boats. Each stands on the place where the jumper landed.
 import ../land/landscape { Building }
-import ../point { Point, mix, spread }
+import ../point { Point, ease, mix, spread }
 import ./brush { Brush, curve, line, sliver }
 
 pub fn paint(edit brush: Brush, building: Building, size: F64) {
@@ -18,7 +18,7 @@ pub fn paint(edit brush: Brush, building: Building, size: F64) {
     :boat => boat(edit brush, size)
   }
 
-  ground(edit brush, size)
+  if building == :boat { ripples(edit brush, size) } else { bank(edit brush, size) }
 }
 
 fn pagoda(edit brush: Brush, size: F64) {
@@ -101,10 +101,45 @@ fn boat(edit brush: Brush, size: F64) {
   )
 }
 
-fn ground(edit brush: Brush, size: F64) {
+fn ripples(edit brush: Brush, size: F64) {
   for row in spread(2) {
     middle = Point(brush.dice.wobble(size * 0.2), 4.0 + row * 10.0)
     half = Point(size * mix(0.85, 0.5, row), 0.0)
     brush.sweep(line(middle - half, middle + half), mix(5.0, 2.5, row), 0.3)
   }
+}
+
+// A low mound, which is level under the building and slopes down to the water on either side.
+fn bank(edit brush: Brush, size: F64) {
+  (left, right) = (-size * brush.dice.between(0.95, 1.25), size * brush.dice.between(0.95, 1.25))
+  waterline = size * 0.28
+  bumps = brush.dice.noise()
+  brow = spread(48).map(share => {
+    slope = ease((share - 0.5).abs(), 0.2, 0.55)
+    Point(
+      mix(left, right, share),
+      mix(-3.0, waterline, slope) + bumps.rough(share * 9.0) * size * 0.06,
+    )
+  })
+
+  // Each wash reaches lower than the last, so the ink is deepest at the building's foot.
+  for depth in [0.35, 0.6, 0.85, 1.1] {
+    shore = brush.dice.noise()
+    hem = brow.reversed().map(top => {
+      Point(top.x, mix(top.y, waterline, depth * (1.0 + 0.3 * shore.rough(top.x / 30.0))))
+    })
+
+    brush.wash(brow + hem, 0.075)
+  }
+
+  brush.sweep(brow, 4.0, 0.7)
+  var stones = List<List<Point>>()
+  for side in [brow[3..12], brow[36..45]] {
+    for _ in 0..3 {
+      radius = brush.dice.between(1.5, 3.0)
+      stones.push(brush.blot(brush.dice.pick(side), radius * 1.5, radius))
+    }
+  }
+
+  brush.fill(stones, 0.7 * mix(0.5, 1.0, brush.load))
 }

@@ -1,3 +1,4 @@
+import ../helpers { bare_paper, red_at }
 import ../land/landscape { Seed }
 import ../rules/spot { Spot }
 
@@ -37,5 +38,32 @@ test "a stroke goes where the jumper landed" {
   expect here.size == there.size and here.size > 0
   for i, dab in here {
     expect (there[i].shapes[0][0] - dab.shapes[0][0] - Point(-300.0, 50.0)).length() < 0.001
+  }
+}
+
+test "a building's stroke has ground beneath it, however dry, and a boat's has water" (
+  seed: Seed,
+  clearance: Lift,
+) {
+  (land, stroke) = (Landscape(seed), stroke_with(clearance))
+  for beat in 21..32 {
+    ink = dabs(land, beat, stroke)
+    beneath = List.filled_by(12, i => Point(F64(i % 3 - 1) * 30.0, F64(i / 3 + 1) * 4.5))
+    is_grounded =
+      beneath.all(it => red_at(ink, Point.from_spot(stroke.spot) + it) < bare_paper - 5.0)
+    expect is_grounded == (land.motif(beat) is not :rooftop(:boat, _))
+  }
+}
+
+test "on the marks, no building's bank reaches a boat" (seed: Seed) {
+  land = Landscape(seed)
+  stops = land.route().opening
+  for beat in 21..29 {
+    ink = dabs(land, beat, Stroke { ..stroke_with(830), spot: stops[beat] })
+    for boat in stops[29..32] {
+      for along in [-70.0, 0.0, 70.0] {
+        expect red_at(ink, Point.from_spot(boat) + Point(along, 0.0)) == bare_paper
+      }
+    }
   }
 }
