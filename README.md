@@ -41,15 +41,15 @@ If you're standing at the cue, and a stall would have you caught before any fram
 
 Proved:
 - A run only ends with the middle of a rope at the jumper's feet, and those no higher than an ankle. If a rope comes down and the run goes on, it was beneath them.
-- Nobody is caught on the way up, however late they sprang. From the cue until the rope comes, a standing jumper's press is always a spring.
-- The rope doesn't reach someone who stands at its cue until they've sprung, or the page has begun a frame with them standing on the cue or after it.
-- A stall only ever pauses at a standing jumper's cue. After the next frame, a press is the spring.
+- Nobody is caught on the way up, however late they sprang. From the cue on, a standing jumper's press is always a spring, unless a stall has paused the game and no frame has come since.
+- Once a frame or a press has found you standing before the cue, the rope doesn't reach you until you've sprung, or a frame has had you standing on the cue or after it.
+- A stall only ever pauses at a standing jumper's cue.
 - Neither the ropes nor the jumper move during a pause.
 
 Only tested:
 - Both ropes and the jumper are drawn where the rules have them, in each frame of a short run. Either rope is seen on the ankles that it catches, with the jumper in view.
 - No words or buttons cover the feet that are caught, in windows from 320 by 300 up, and the view rises from there without a leap.
-- A standing jumper's ring is red in each frame from the cue on. A stall doesn't pause if the ring is shown in time, if you press in time, or if you land after the cue.
+- A standing jumper's ring is red in each frame from the cue on. You get the pause too if you land by the cue, in the same stall. A stall doesn't pause if the ring is shown in time, if you press in time, or if you land after the cue.
 - If the page stalls, the ropes go on for a tenth of a second at most, whatever is pressed meanwhile. If the browser can't draw at all, as when its GPU restarts, the game pauses.
 
 ### The picture has exactly the strokes that you made, and one seal
@@ -101,6 +101,6 @@ Nothing is proved about this. It's tested that the first press paints a full mou
 | session.stet, play.stet | The clock and the aim, and the page's state |
 | app.stet, welcome.stet, hud.stet, gallery.stet | The views |
 
-test/mishaps.py stalls the built page and wipes its canvases, which a page test can't do. To run it alone, use `stet build && SITE=site/tmp/site test/mishaps.py`.
+test/mishaps.py stalls the built page, presses between its frames and wipes its canvases, which a page test can't do. To run it alone, use `stet build && SITE=site/tmp/site test/mishaps.py`.
 
 It uses Stet's look, icons, toasts and extra/zoomable. It leaves out widgets/shortcuts, which doesn't hear a key being let go, and widgets/dialog, since the press that ends a pause has to reach the game. The one button with only an icon is a loudspeaker, so it does without widgets/tooltips.
