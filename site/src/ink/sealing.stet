@@ -2,6 +2,7 @@
 import ../area { Area }
 import ../point { Point }
 import ./brush { Dab, Mist }
+import ./framing
 
 pub const seal_size = 160.0
 
@@ -20,6 +21,14 @@ pub fn place(dabs: [Dab], frame: Area) -> Point {
   })
 
   barest else panic("a frame has corners")
+}
+
+// The frame will take in all that's inked, so only ink near a corner of that can be in one of its
+// own.
+pub fn could_reach_corner(dab: Dab, inked: Area) -> Bool {
+  (from, to) = (inked.from + corner_size, inked.to - corner_size)
+  bounds = framing.with_dab(area.nothing, dab)
+  (bounds.from.x < from.x or bounds.to.x > to.x) and (bounds.from.y < from.y or bounds.to.y > to.y)
 }
 
 // How many square units of black the dab's ink there would make.

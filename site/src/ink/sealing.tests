@@ -1,6 +1,7 @@
 import ../helpers { bare_paper, red_at }
 import ../land/landscape { Landscape }
 import ../rules/game { Stroke }
+import ../rules/spot { Spot }
 import ./strokes
 
 const picture = Area { from: Point(0.0, 0.0), to: Point(1000.0, 600.0) }
@@ -59,3 +60,20 @@ test "with a mountain in every corner, the seal takes the one that looks palest"
   expect place(dabs, wide) == clockwise[dry] * 2.0
   expect clockwise.all(other => darkness(dabs, other * 2.0) >= darkness(dabs, place(dabs, wide)))
 }
+
+test "ink that couldn't reach a corner when it was laid is in none, whatever comes later" (
+  blots: List<(Spot, u8)>,
+) {
+  var inked = area.nothing, forgotten = List<Dab>()
+  for (spot, side) in blots {
+    dab = square(Point.from_spot(spot), F64(side), 1.0)
+    inked = framing.with_dab(inked, dab)
+    if not could_reach_corner(dab, inked) { forgotten.push(dab) }
+  }
+
+  for corner in framing.frame(inked).corners() {
+    expect forgotten.all(dab => ink_within(Area.around(corner, corner_size * 2.0), dab) < 0.001)
+  }
+}
+
+expect not could_reach_corner(square(Point(500.0, 50.0), 100.0, 1.0), picture)

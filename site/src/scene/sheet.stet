@@ -20,7 +20,8 @@ pub type Sheet {
   surface: Pen,
   inked: Area = area.nothing,
   wet: WetInk = WetInk(),
-  laid_dabs: List<Dab> = [],
+  // The ink that may turn out to be in the seal's way.
+  corner_dabs: List<Dab> = [],
   pub readonly seal: Pen,
   // Where the seal belongs, once the painting is finished.
   pub readonly seal_place: Point? = none,
@@ -46,7 +47,7 @@ pub fn Sheet.is_wiped(self) -> Bool {
 pub fn Sheet.clear(edit self) {
   @inked = area.nothing
   @wet = WetInk()
-  @laid_dabs.clear()
+  @corner_dabs.clear()
   @seal_place = none
   @surface.fill_style = rice_paper(@surface)
   @surface.fill_rect(
@@ -76,7 +77,7 @@ pub fn Sheet.finish(edit self, land: Landscape, run: Game) -> Area {
 
   @lay_all(@wet.dry(land, run.strokes))
   frame = framing.frame(@inked)
-  @seal_place = sealing.place(@laid_dabs, frame)
+  @seal_place = sealing.place(@corner_dabs, frame)
   frame
 }
 
@@ -101,7 +102,7 @@ fn Sheet.lay_all(edit self, dabs: [Dab]) {
 
   for dab in dabs {
     @inked = framing.with_dab(@inked, dab)
-    @laid_dabs.push(dab)
+    if sealing.could_reach_corner(dab, @inked) { @corner_dabs.push(dab) }
     lay(@surface, dab)
   }
 }
