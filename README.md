@@ -72,9 +72,21 @@ Only tested:
 
 ### Presses left over from jumping never discard a painting
 
-The ending's three buttons appear once the painting is hung and there has been a lull since the trip: 1.5 seconds in which no press began, of Space, the mouse or a finger. Then they stay. A press that began earlier never works them. A deliberate "Jump again", "New landscape" or reload discards an unsaved painting, without asking.
+The ending's six buttons appear once the painting is hung and there has been a lull since the trip: 1.5 seconds in which no press began, of Space, the mouse or a finger. Then they stay. A press that began earlier never works them. If the painting couldn't be kept, a deliberate "Jump again", "New landscape" or reload discards it, without asking.
 
 Nothing is proved about this. It's tested with Space, the mouse and a finger, tapped through the ending or held as the buttons appear.
+
+### A kept painting only leaves the album when you remove it
+
+Every run is kept in this browser from the moment that the rope catches, and the ending says whether that worked. Two identical runs are two paintings. The demonstration and unfinished runs aren't kept. Nothing is dropped to make room, and two tabs never lose each other's paintings. Those that can't be read are counted, and left stored. Removing asks first, takes only that painting, and leaves your longest run alone.
+
+The album is newest first, or by choice longest first, with ties newest first. With 300 paintings of 100 strokes, its first screenful shows within two seconds.
+
+### A painting from the album or a link is the one that was made, or it isn't shown
+
+A link holds the whole painting, in at most 2,000 characters for up to 150 strokes. One that's cut short, or has a character changed, is called damaged, and none may crash or freeze the page. Looking at a link stores nothing. "Keep" adds its painting, dated now and marked "From a friend", unless the album already has that landscape with those very strokes. It never counts as your longest run.
+
+"Watch it painted" starts from bare paper, lays the strokes in order, and ends with the seal. The first starts at once, and then four a second, or evenly over 20 seconds if there are more than 80. Saving or copying meanwhile gives the whole painting.
 
 ### A short run is worth keeping
 
