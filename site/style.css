@@ -178,7 +178,7 @@ main {
 .hung footer { animation: appear 0.6s }
 .label h2 { margin: 0 0 0.25rem; font-size: 1.5rem; font-style: italic; font-weight: 400 }
 .label p { margin: 0 }
-.craft, .best { color: var(--dim) }
+.craft, .best, .kept { color: var(--dim) }
 
 @media (max-width: 460px) {
   .gallery footer .row { flex: 1 1 100%; gap: 0.45rem }

@@ -57,6 +57,9 @@ pub view Gallery(frame: Area) {
         <p class="best">
           "Your longest run: {play.longest_run.value.with_noun("stroke", "strokes")}"
         </p>
+        <p class="kept">
+          if play.kept_as is none { "Couldn't keep this painting" } else { "Kept in your album" }
+        </p>
       </div>
       <div class="row" class.waiting={not play.has_buttons}>
         <button

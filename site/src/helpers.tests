@@ -28,6 +28,10 @@ pub fn first_mark() -> Point {
 
 pub fn text_of(tab: BrowserTab, selector: Str) -> Text { tab.texts(css(selector)).join(" | ") }
 
+pub fn painting_keys(tab: BrowserTab) -> List<Text> {
+  tab.stored_keys(:local).filter(key => key.starts_with("painting/"))
+}
+
 // The time from the first press. A cue comes 730 ticks into its beat, which has a thousand.
 pub fn ms_to_cue(beat: Int) -> Int {
   List.filled_by(beat, it => 270 * beat_ms(it) + 730 * beat_ms(it + 1)).sum() / 1000

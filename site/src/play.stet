@@ -3,6 +3,8 @@ import browser
 import page
 import router
 import storage
+import ./album/painting { Painting }
+import ./album/shelf
 import ./area { Area }
 import ./land/landscape { Seed, last_seed }
 import ./point { Point }
@@ -36,6 +38,9 @@ pub live has_buttons = @buttons_shown_at is not none
 
 // Whether the latest press began before then.
 pub var is_press_left_over = false
+
+// The run's id in the album, once the rope has caught, unless the browser refused it.
+pub var kept_as: Text? = none
 
 pub live longest_run = storage.slot("longest-run", 0, shows_notice: false)
 
@@ -73,6 +78,7 @@ fn lay_out(take fresh: Session) {
   @scenery = Stage(@current, @screen)
   @paper.clear()
   @frame = none
+  @kept_as = none
   @buttons_shown_at = none
   @mouse = none
   @is_space_aiming = false
@@ -80,11 +86,20 @@ fn lay_out(take fresh: Session) {
 
 // Presses call this too, so that they count from when they happened and not from the next frame.
 fn play_until(time: F64, is_drawn: Bool = true) {
-  heard = Heard(@current.run)
+  (heard, was_over) = (Heard(@current.run), @current.run.is_over)
   @current.advance(time - @played_until, is_drawn: is_drawn)
   @played_until = max(time, @played_until)
   if @is_demo { return }
+  if @current.run.is_over and not was_over { keep_run() }
   for sound in tune.sounds_since(heard, @current.run) { speaker.play(sound) }
+}
+
+pub fn painted() -> Painting { Painting { seed: @current.land.seed, strokes: @current.run.strokes } }
+
+fn keep_run() {
+  @kept_as = shelf.keep(painted())
+  count = @current.run.strokes.size
+  @longest_run.change(it => it = max(it, count))
 }
 
 pub fn point(event: PointerEvent) {
@@ -191,8 +206,6 @@ fn advance_scene(ms: F64) {
 
   kept = @frame else {
     @frame = @paper.finish(@current.land, @current.run)
-    count = @current.run.strokes.size
-    @longest_run.change(it => it = max(it, count))
     return
   }
 
