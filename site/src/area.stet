@@ -21,6 +21,10 @@ pub fn Area.including(self, place: Point) -> Area {
   }
 }
 
+pub fn Area.overlaps(self, other: Area) -> Bool {
+  @from.x < other.to.x and other.from.x < @to.x and @from.y < other.to.y and other.from.y < @to.y
+}
+
 pub fn Area.nearest_to(self, place: Point) -> Point {
   Point(place.x.clamp(@from.x, @to.x), place.y.clamp(@from.y, @to.y))
 }

@@ -12,15 +12,37 @@ const corner_size = Point(1.0, 1.0) * (seal_size + 2.0 * margin)
 
 // The middle of the corner that has least ink. Ties go clockwise from the top left.
 pub fn place(dabs: [Dab], frame: Area) -> Point {
+  var corners = Corners(frame)
+  corners.weigh(dabs)
+  corners.barest()
+}
+
+// A frame's corners, and the ink that has been found in each so far.
+pub type Corners { clockwise: List<Corner> }
+data Corner { middle: Point, ink: F64 = 0.0 }
+
+fn Corner.patch(self) -> Area { Area.around(@middle, corner_size) }
+
+pub fn Corners.new(frame: Area) -> Corners {
   middles = Area.around(frame.middle(), frame.size() - corner_size).corners()
+  Corners { clockwise: middles.map(middle => Corner { middle }) }
+}
 
+pub fn Corners.overlap(self, extent: Area) -> Bool {
+  @clockwise.any(corner => corner.patch().overlaps(extent))
+}
+
+pub fn Corners.weigh(edit self, dabs: [Dab]) {
+  for edit corner in @clockwise {
+    patch = corner.patch()
+    corner.ink += dabs.sum(dab => ink_within(patch, dab))
+  }
+}
+
+pub fn Corners.barest(self) -> Point {
   // Whole numbers keep the sums' own errors from settling a tie.
-  barest = middles.min_by(middle => {
-    patch = Area.around(middle, corner_size)
-    dabs.sum(dab => ink_within(patch, dab)).round().to_int() else panic("ink is always finite")
-  })
-
-  barest else panic("a frame has corners")
+  barest = @clockwise.min_by(it => it.ink.round().to_int() else panic("ink is always finite"))
+  barest?.middle else panic("a frame has corners")
 }
 
 // The frame will take in all that's inked, so only ink near a corner of that can be in one of its

@@ -1,0 +1,39 @@
+// Makes a finished painting's ink again. A link may hold any number of strokes, so this only ever
+// has the ink of one.
+import ../album/painting { Painting }
+import ../area { Area }
+import ../land/landscape { Landscape }
+import ../point { Point }
+import ./brush { Dab }
+import ./framing
+import ./sealing { Corners }
+import ./strokes
+
+pub data Mounting { frame: Area, seal_place: Point }
+
+// `rest` is called each time that a stroke's ink has been made.
+pub fn repaint(made: Painting, lay: fn(Dab), rest: fn()) -> Mounting {
+  land = Landscape(made.seed)
+  var inked = area.nothing, extents = List<Area>()
+  for beat, stroke in made.strokes {
+    var extent = area.nothing
+    for dab in strokes.dabs(land, beat, stroke) {
+      extent = framing.with_dab(extent, dab)
+      lay(dab)
+    }
+
+    inked = inked.including(extent.from).including(extent.to)
+    extents.push(extent)
+    rest()
+  }
+
+  frame = framing.frame(inked)
+  var corners = Corners(frame)
+  for beat, extent in extents {
+    if not corners.overlap(extent) { continue }
+    corners.weigh(strokes.dabs(land, beat, made.strokes[beat]))
+    rest()
+  }
+
+  Mounting { frame, seal_place: corners.barest() }
+}
