@@ -172,6 +172,9 @@ main {
   margin-inline: auto;
 }
 
+/* A toast would otherwise lie over the buttons. */
+.gallery .toasts { --toasts-inset: 1rem 1rem auto auto }
+
 /* The buttons keep their room while they wait, so that the painting doesn't move when they come. */
 .gallery .waiting { visibility: hidden }
 
@@ -190,6 +193,23 @@ main {
   .gallery footer { align-content: center }
   .label h2 { font-size: 1.15rem }
 }
+
+/* In place of a painting that can't be shown */
+
+.notice {
+  flex: 1;
+  display: grid;
+  place-content: center;
+  justify-items: center;
+  gap: 1.25rem;
+  padding: 1.5rem;
+  background: var(--floor);
+  color: var(--paper);
+  text-align: center;
+}
+
+.notice :is(h1, h2) { margin: 0; font-size: 2rem; font-weight: 400 }
+.notice p { max-width: 26rem; margin: 0; color: var(--dim) }
 
 @keyframes appear {
   from { opacity: 0 }

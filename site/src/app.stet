@@ -1,10 +1,13 @@
 import browser
-import ./gallery { Gallery }
+import ./address
+import ./finale { Finale }
 import ./hud { Hud }
 import ./play
+import ./viewing { FromLink }
 import ./welcome { Welcome }
 
 fn key_down(event: KeyEvent) {
+  if not address.is_at_game { return }
   match event.key {
     " " if play.is_demo => {
       event.prevent_default()
@@ -37,6 +40,7 @@ view Page() {
   >
     <canvas
       class="stage"
+      hidden={not address.is_at_game}
       role="img"
       aria-label="A jumper between two ropes"
       on.mount={await play.animate(element)}
@@ -46,12 +50,19 @@ view Page() {
       on.pointercancel={play.pause()}
       on.contextmenu={event.prevent_default()}
     ></canvas>
-    if play.is_demo {
-      <Welcome/>
-    } else if play.frame is some(frame) {
-      <Gallery frame={frame}/>
-    } else {
-      <Hud/>
+    match address.screen {
+      :game => <Game/>
+      :link(code) => <FromLink code={code} key={code}/>
     }
   </main>
+}
+
+view Game() {
+  if play.is_demo {
+    <Welcome/>
+  } else if play.frame is some(frame) {
+    <Finale frame={frame}/>
+  } else {
+    <Hud/>
+  }
 }

@@ -6,7 +6,7 @@ import ./point { Point }
 
 with test_tabs
 
-const all_three = "Jump again | New landscape | Save picture"
+const all_buttons = "Jump again | New landscape | Save picture | Copy link"
 
 fn buttons(tab: BrowserTab) -> Text { text_of(tab, "footer button") }
 
@@ -23,7 +23,7 @@ test "tapping Space through the ending keeps the painting" {
   wait(1490ms)
   expect text_of(tab, ".contents") == "1 mountain" and buttons(tab) == ""
   wait(100ms)
-  expect buttons(tab) == all_three
+  expect buttons(tab) == all_buttons
   tab.press("space")
   expect text_of(tab, ".count") == "0 strokes"
 }
@@ -89,7 +89,7 @@ test "the buttons wait for a lull, whatever is tapped, wherever and however slow
   wait(1490ms)
   expect text_of(tab, ".contents") == "1 mountain" and buttons(tab) == ""
   wait(100ms)
-  expect buttons(tab) == all_three
+  expect buttons(tab) == all_buttons
 
   // Now they stay, and work.
   control.tap(tab, place)
@@ -97,7 +97,7 @@ test "the buttons wait for a lull, whatever is tapped, wherever and however slow
   if target is "Jump again" | "New landscape" {
     expect text_of(tab, ".count") == "0 strokes"
   } else {
-    expect buttons(tab) == all_three
+    expect buttons(tab) == all_buttons
   }
 }
 
@@ -109,6 +109,7 @@ test "a press that began before the buttons appeared works none of them, and the
     (Control.finger, "Jump again"),
     (Control.finger, "New landscape"),
     (Control.finger, "Save picture"),
+    (Control.finger, "Copy link"),
   )
 
   // The lull is over before this press begins, so the buttons come with the painting.
@@ -117,16 +118,16 @@ test "a press that began before the buttons appeared works none of them, and the
   expect buttons(tab) == ""
   control.hold(tab, place)
   wait(250ms)
-  expect buttons(tab) == all_three
+  expect buttons(tab) == all_buttons
   control.let_go(tab)
   wait(1s)
-  expect buttons(tab) == all_three and tab.downloads().is_empty()
+  expect buttons(tab) == all_buttons and tab.downloads().is_empty() and tab.copied() is none
 
   control.tap(tab, place)
-  if target == "Save picture" {
-    expect becomes_true(5s, () => tab.downloads().size == 1)
-  } else {
-    expect text_of(tab, ".count") == "0 strokes"
+  match target {
+    "Save picture" => expect becomes_true(5s, () => tab.downloads().size == 1)
+    "Copy link" => expect tab.copied() is not none
+    else => expect text_of(tab, ".count") == "0 strokes"
   }
 }
 
@@ -146,7 +147,7 @@ test "if nothing is pressed, the buttons come with the painting, and work one af
   wait(5300ms)
   expect text_of(tab, ".contents") == "" and buttons(tab) == ""
   expect becomes_true(200ms, () => tab.is_visible("1 mountain"))
-  expect buttons(tab) == all_three
+  expect buttons(tab) == all_buttons
   tab.click("Save picture")
   wait(500ms)
   tab.click("Jump again")

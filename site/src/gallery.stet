@@ -1,13 +1,17 @@
-// The finished painting, hung on a wall.
+// A finished painting, hung on a wall.
 import browser
 import extra/zoomable { Zoomable }
+import widgets/dialog
 import widgets/toasts
+import ./address
+import ./album/painting { Painting }
 import ./area { Area }
+import ./land/landscape { Landscape }
 import ./play
 import ./tally
 
-fn save_picture() {
-  name = "{play.current.land.title}.png"
+fn save_picture(title: Str) {
+  name = "{title}.png"
   canvas = document.element("canvas#painting")
   picture = await canvas.blob("image/png") else {
     toasts.show("This browser couldn't make a file of the painting.", kind: :error)
@@ -17,35 +21,46 @@ fn save_picture() {
   Files.download(File([picture], name, type: "image/png"))
 }
 
-fn keep_printed(canvas: HTMLCanvasElement) {
-  play.print_onto(canvas)
-  canvas.on_contextrestored(_ => play.print_onto(canvas))
-}
-
 // A finger clicks whatever it's lifted from, even a button that appeared beneath it. A key's click
 // has no count, and app.stet keeps an early Space from making one.
-fn is_deliberate(click: PointerEvent) -> Bool {
+pub fn is_deliberate(click: PointerEvent) -> Bool {
   click.click_count == 0 or not play.is_press_left_over
 }
 
-// This is laid out unseen while the view rises, so that the camera can end exactly where it hangs.
-pub view Gallery(frame: Area) {
-  live title = play.current.land.title
-  live contents = tally.contents(play.current.run.strokes.size)
+// `picture` is a canvas whose id is "painting", and `frame` is none until that has been printed.
+pub view Gallery(
+  made: Painting,
+  frame: Area?,
+  picture: view(),
+  notes: view(),
+  first_buttons: view(),
+  is_hung: Bool = true,
+  has_buttons: Bool = true,
+) {
+  var uncopied_link: Text? = none
+  live title = Landscape(made.seed).title
+  live contents = tally.contents(made.strokes.size)
+  live shape = frame.map(it => it.size().x / it.size().y) else 1.0
 
-  <section class="gallery dark" class.hung={play.is_hung}>
+  fn copy_link() {
+    link = address.link_to(made)
+    if await Clipboard.write(link) {
+      toasts.show("Link copied", kind: :success, duration: 2s)
+    } else {
+      @uncopied_link = link
+    }
+  }
+
+  <section class="gallery dark" class.hung={is_hung}>
     <div class="wall">
+      if frame is none { <p role="status">"Unrolling the painting…"</p> }
       <div
         class="mount light"
-        style.width="min(100cqw, {100.0 * frame.size().x / frame.size().y}cqh)"
+        hidden={frame is none}
+        style.width="min(100cqw, {100.0 * @shape}cqh)"
       >
         <Zoomable label="Your painting" most={4.0} wheel_zooms>
-          <canvas
-            id="painting"
-            role="img"
-            aria-label="An ink painting of {@contents}"
-            on.mount={keep_printed(element)}
-          ></canvas>
+          <div role="img" aria-label="An ink painting of {@contents}">picture()</div>
         </Zoomable>
       </div>
     </div>
@@ -53,30 +68,37 @@ pub view Gallery(frame: Area) {
       <div class="label">
         <h2>{@title}</h2>
         <p class="contents">{@contents}</p>
-        <p class="craft">{tally.craft(play.current.run.strokes)}</p>
-        <p class="best">
-          "Your longest run: {play.longest_run.value.with_noun("stroke", "strokes")}"
-        </p>
-        <p class="kept">
-          if play.kept_as is none { "Couldn't keep this painting" } else { "Kept in your album" }
-        </p>
+        <p class="craft">{tally.craft(made.strokes)}</p>
+        notes()
       </div>
-      <div class="row" class.waiting={not play.has_buttons}>
+      <div class="row" class.waiting={not has_buttons}>
+        first_buttons()
         <button
-          class="primary"
-          autofocus={play.has_buttons}
-          on.click={if is_deliberate(event) { play.begin(play.current.land.seed) }}
+          disabled={frame is none}
+          on.click={if is_deliberate(event) { await save_picture(@title) }}
         >
-          "Jump again"
-        </button>
-        <button on.click={if is_deliberate(event) { play.begin(play.random_seed()) }}>
-          "New landscape"
-        </button>
-        <button on.click={if is_deliberate(event) { await save_picture() }}>
           "Save picture"
+        </button>
+        <button on.click={if is_deliberate(event) { await copy_link() }}>
+          "Copy link"
         </button>
       </div>
     </footer>
+    if @uncopied_link is some(link) {
+      <LinkToCopy link={link} on.close={@uncopied_link = none}/>
+    }
     <toasts.ToastList/>
   </section>
+}
+
+view LinkToCopy(link: Str, on.close) {
+  <dialog.Dialog aria-label="Copy this link" on.close={on.close()}>
+    <div class="stack">
+      <label>
+        "This browser wouldn't copy the link, so here it is for you to copy."
+        <input readonly autofocus value={link} on.mount={element.select()}/>
+      </label>
+      <button on.click={on.close()}>"Done"</button>
+    </div>
+  </dialog.Dialog>
 }

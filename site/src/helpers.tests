@@ -1,7 +1,10 @@
 // What the page tests share.
-import test_tabs { BrowserTab, css, open_blank_tab, wait }
+import test_tabs { BrowserTab, becomes_true, css, open_blank_tab, wait }
+import ./album/painting { Painting }
 import ./ink/brush { Dab }
+import ./land/landscape { Landscape, Seed }
 import ./point { Point }
+import ./rules/game { Stroke }
 import ./rules/tempo { beat_ms }
 import ./scene/camera
 import ./session { Session }
@@ -30,6 +33,30 @@ pub fn text_of(tab: BrowserTab, selector: Str) -> Text { tab.texts(css(selector)
 
 pub fn painting_keys(tab: BrowserTab) -> List<Text> {
   tab.stored_keys(:local).filter(key => key.starts_with("painting/"))
+}
+
+// What a tap of Space on each cue paints.
+pub fn well_jumped(seed: Seed, count: Size) -> Painting {
+  route = Landscape(seed).route()
+  strokes = List.filled_by(count, beat => Stroke { spot: route.stop(beat), clearance: 830, is_on_mark: true })
+  Painting { seed, strokes }
+}
+
+pub fn link_to(made: Painting) -> Text { "/#painting={made.code()}" }
+
+// Presses "Copy link", and returns what follows the link's host.
+pub fn copy_link(tab: BrowserTab) -> Text {
+  tab.click("Copy link")
+  link = tab.copied() else panic("nothing was copied")
+  expect link.starts_with("http")
+  "/#{link.cut_text("/#").1 else panic("the link has no fragment")}"
+}
+
+pub fn save_picture(tab: BrowserTab) -> List<u8> {
+  before = tab.downloads().size
+  tab.click("Save picture")
+  expect becomes_true(5s, () => tab.downloads().size == before + 1)
+  tab.downloads()[before].body
 }
 
 // The time from the first press. A cue comes 730 ticks into its beat, which has a thousand.

@@ -3,6 +3,7 @@ import browser
 import page
 import router
 import storage
+import ./address
 import ./album/painting { Painting }
 import ./album/shelf
 import ./area { Area }
@@ -39,6 +40,8 @@ pub live has_buttons = @buttons_shown_at is not none
 // Whether the latest press began before then.
 pub var is_press_left_over = false
 
+pub live painted = Painting { seed: @current.land.seed, strokes: @current.run.strokes }
+
 // The run's id in the album, once the rope has caught, unless the browser refused it.
 pub var kept_as: Text? = none
 
@@ -69,7 +72,10 @@ pub fn begin(seed: Seed) {
   @is_demo = false
   @begun_at = @played_until
   @screen = window_size()
-  router.replace("?landscape={seed}")
+
+  // Back returns to the painting that was being looked at, which may not have been kept.
+  to: Href = "?landscape={seed}"
+  if address.is_at_game { router.replace(to) } else { router.push(to) }
   lay_out(Session(seed))
 }
 
@@ -94,10 +100,8 @@ fn play_until(time: F64, is_drawn: Bool = true) {
   for sound in tune.sounds_since(heard, @current.run) { speaker.play(sound) }
 }
 
-pub fn painted() -> Painting { Painting { seed: @current.land.seed, strokes: @current.run.strokes } }
-
 fn keep_run() {
-  @kept_as = shelf.keep(painted())
+  @kept_as = shelf.keep(@painted)
   count = @current.run.strokes.size
   @longest_run.change(it => it = max(it, count))
 }
@@ -117,7 +121,8 @@ pub fn is_before_buttons(time: F64) -> Bool {
 
 // The ending's buttons wait for every press, even one that isn't on the stage.
 pub fn notice_press(time: F64) {
-  if @is_demo { return }
+  @is_press_left_over = false
+  if @is_demo or not address.is_at_game { return }
   play_until(time, is_drawn: false)
   @current.put_off_lull()
   @is_press_left_over = is_before_buttons(time)
@@ -167,8 +172,9 @@ pub fn animate(canvas: HTMLCanvasElement) {
     now = await Window.next_frame()
     ms = min(now - last_frame, longest_step_ms)
     last_frame = now
-    if drawing.is_lost(pen) {
+    if drawing.is_lost(pen) or not address.is_at_game {
       pause()
+      @played_until = now
       continue
     }
 

@@ -13,9 +13,13 @@ pub view Welcome() {
       <dt>"Let go"</dt>
       <dd>"to come down and paint"</dd>
     </dl>
-    <button class="primary" autofocus on.click={play.begin(play.requested_seed())}>
-      "Step in"
-    </button>
+    <StepIn/>
     <small>"Use a mouse or a finger. Space alone works too, and aims for you."</small>
   </section>
+}
+
+pub view StepIn() {
+  <button class="primary" autofocus on.click={play.begin(play.requested_seed())}>
+    "Step in"
+  </button>
 }

@@ -1,10 +1,12 @@
 // The sheet of paper, as a canvas on which the ink builds up. Nothing is ever drawn on it but
 // strokes. The seal lies loose on it, and is only stamped on a print.
 import browser
+import ../album/painting { Painting }
 import ../area { Area }
 import ../chance { Dice }
 import ../ink/brush { Dab }
 import ../ink/framing { whole_paper }
+import ../ink/repainting
 import ../ink/sealing { seal_size }
 import ../ink/soaking { WetInk }
 import ../land/landscape { Landscape }
@@ -15,6 +17,9 @@ import ./signature
 
 // This keeps the canvas under the 16 million pixels that some phones allow.
 pub const pixels_per_unit = 1.2
+
+// However long a painting is, the page gets a frame after this many of its strokes.
+const strokes_per_frame = 200
 
 pub type Sheet {
   surface: Pen,
@@ -28,11 +33,7 @@ pub type Sheet {
 }
 
 pub fn Sheet.new() -> Sheet {
-  size = whole_paper.size() * pixels_per_unit
-  surface = drawing.offscreen(size.x, size.y)
-  surface.scale(pixels_per_unit, pixels_per_unit)
-  surface.translate(-whole_paper.from.x, -whole_paper.from.y)
-  var sheet = Sheet { surface, seal: signature.seal() }
+  var sheet = Sheet { surface: drawing.offscreen(1.0, 1.0), seal: signature.seal() }
   sheet.clear()
   sheet
 }
@@ -49,13 +50,22 @@ pub fn Sheet.clear(edit self) {
   @wet = WetInk()
   @corner_dabs.clear()
   @seal_place = none
-  @surface.fill_style = rice_paper(@surface)
-  @surface.fill_rect(
-    whole_paper.from.x,
-    whole_paper.from.y,
-    whole_paper.size().x,
-    whole_paper.size().y,
-  )
+  spread_paper(@surface, whole_paper)
+}
+
+// Sizing a canvas resets its pen. Without that, Chromium dithers the paper once a pen has drawn a
+// gradient, and a painting's pixels would depend on the run before it.
+fn spread_paper(pen: Pen, part: Area) {
+  fit(pen.canvas, part)
+  pen.scale(pixels_per_unit, pixels_per_unit)
+  pen.translate(-part.from.x, -part.from.y)
+  pen.fill_style = rice_paper(pen)
+  pen.fill_rect(part.from.x, part.from.y, part.size().x, part.size().y)
+}
+
+fn fit(canvas: HTMLCanvasElement, part: Area) {
+  canvas.width = (part.size().x * pixels_per_unit).round()
+  canvas.height = (part.size().y * pixels_per_unit).round()
 }
 
 // Takes up any strokes that are new, and lets their ink soak in for a while.
@@ -83,8 +93,7 @@ pub fn Sheet.finish(edit self, land: Landscape, run: Game) -> Area {
 
 pub fn Sheet.print_onto(self, canvas: HTMLCanvasElement, frame: Area) {
   corner = (whole_paper.from - frame.from) * pixels_per_unit
-  canvas.width = (frame.size().x * pixels_per_unit).round()
-  canvas.height = (frame.size().y * pixels_per_unit).round()
+  fit(canvas, frame)
   pen = drawing.pen_for(canvas)
   pen.fill_style = drawing.paper
   pen.fill_rect(0, 0, canvas.width, canvas.height)
@@ -94,6 +103,29 @@ pub fn Sheet.print_onto(self, canvas: HTMLCanvasElement, frame: Area) {
   size = seal_size * pixels_per_unit
   stamp = Area.around((middle - frame.from) * pixels_per_unit, Point(size, size))
   pen.draw_image(@seal.canvas, stamp.from.x, stamp.from.y, size, size)
+}
+
+// Prints a painting just as its run did, and returns the part of the paper that's in the print.
+pub fn reprint(made: Painting, canvas: HTMLCanvasElement) -> Area {
+  loop {
+    var fresh = Sheet(), strokes_made = 0
+    mounting = await repainting.repaint(made, dab => lay(fresh.surface, dab), () => {
+      strokes_made += 1
+      if strokes_made % strokes_per_frame == 0 { _ = await Window.next_frame() }
+    })
+
+    if fresh.is_wiped() {
+      _ = await Window.next_frame()
+      continue
+    }
+
+    fresh.seal_place = mounting.seal_place
+    fresh.print_onto(canvas, mounting.frame)
+
+    // A phone only has room for a few sheets, and may be slow to collect them.
+    fresh.surface.canvas.width = 0
+    return mounting.frame
+  }
 }
 
 fn Sheet.lay_all(edit self, dabs: [Dab]) {

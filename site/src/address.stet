@@ -1,0 +1,27 @@
+// Which screen the address asks for. That's in its fragment, which no server sees or limits.
+import browser
+import router
+import ./album/painting { Painting }
+
+const link_prefix = "painting="
+
+pub type Screen = game | link(code: Text)
+
+pub live screen = screen_at(router.fragment(), router.query("landscape") is not none)
+pub live is_at_game = @screen is :game
+
+fn screen_at(fragment: Str, names_landscape: Bool) -> Screen {
+  if fragment.strip_prefix(link_prefix) is some(code) { return :link(code) }
+  if fragment.is_empty() or names_landscape { return :game }
+
+  // The damage is in the link's prefix.
+  :link("")
+}
+
+pub fn link_to(made: Painting) -> Text {
+  "{window.origin}{window.location.pathname}#{link_prefix}{made.code()}"
+}
+
+expect screen_at("painting=abc", true) == :link("abc")
+expect screen_at("paint", false) == :link("")
+expect screen_at("", false) == :game and screen_at("top", true) == :game

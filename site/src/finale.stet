@@ -1,0 +1,35 @@
+// The ending, which hangs the run's own painting.
+import browser
+import ./area { Area }
+import ./gallery { Gallery, is_deliberate }
+import ./play
+
+fn keep_printed(canvas: HTMLCanvasElement) {
+  play.print_onto(canvas)
+  canvas.on_contextrestored(_ => play.print_onto(canvas))
+}
+
+// This is laid out unseen while the view rises, so that the camera can end exactly where it hangs.
+pub view Finale(frame: Area) {
+  <Gallery made={play.painted} frame={frame} is_hung={play.is_hung} has_buttons={play.has_buttons}>
+    view picture() { <canvas id="painting" on.mount={keep_printed(element)}></canvas> }
+    view notes() {
+      <p class="best">"Your longest run: {play.longest_run.value.with_noun("stroke", "strokes")}"</p>
+      <p class="kept">
+        if play.kept_as is none { "Couldn't keep this painting" } else { "Kept in your album" }
+      </p>
+    }
+    view first_buttons() {
+      <button
+        class="primary"
+        autofocus={play.has_buttons}
+        on.click={if is_deliberate(event) { play.begin(play.current.land.seed) }}
+      >
+        "Jump again"
+      </button>
+      <button on.click={if is_deliberate(event) { play.begin(play.random_seed()) }}>
+        "New landscape"
+      </button>
+    }
+  </Gallery>
+}
