@@ -74,7 +74,7 @@ pub fn jump_well(tab: BrowserTab, jumps: Int, early: Duration = 0ms) {
 }
 
 // How many times a shape's edge goes round a place.
-fn winding(shape: [Point], place: Point) -> Int {
+pub fn winding(shape: [Point], place: Point) -> Int {
   var turns = 0
   for i, from in shape {
     to = shape[(i + 1) % shape.size]
