@@ -62,6 +62,7 @@ main {
 .welcome dt { color: #f08a6c; font: inherit; font-style: italic }
 .welcome dd { margin: 0 }
 .welcome button { height: auto; padding: 0.6rem 2.2rem; font-size: 1.2rem }
+.welcome button:not(.primary) { padding-inline: 1.4rem; background: none; color: inherit }
 .welcome small { color: var(--dim) }
 
 @media (max-width: 700px) and (orientation: portrait) {
@@ -160,7 +161,7 @@ main {
 /* The zoom buttons lie over the painting, so they only show when they're wanted. A finger pinches. */
 .mount:not(:hover, :focus-within) button { opacity: 0 }
 
-.gallery footer button:not(.primary) { border: 1px solid #6d675c }
+:is(.gallery, .album, .welcome) .row > button:not(.primary) { border: 1px solid #6d675c }
 
 .gallery footer {
   display: flex;
@@ -194,6 +195,58 @@ main {
   .label h2 { font-size: 1.15rem }
 }
 
+/* The album */
+
+.album {
+  flex: 1;
+  display: flex;
+  flex-direction: column;
+  gap: 1.5rem;
+  min-width: 0;
+  min-height: 0;
+  padding: clamp(1rem, 4vmin, 2rem) max(1rem, 3vw, 50vw - 42rem) 3rem;
+  overflow-y: auto;
+  background: radial-gradient(120% 70% at 50% 0, #3b3731, transparent) var(--floor);
+  color: var(--paper);
+}
+
+.album header { display: flex; flex-wrap: wrap; align-items: center; gap: 0.75rem 1.5rem }
+.album h1 { flex: 1; margin: 0; outline: none; font-size: 2rem; font-weight: 400; white-space: nowrap }
+.unreadable { margin: 0; color: #f08a6c }
+
+.album ul {
+  display: grid;
+  grid-template-columns: repeat(auto-fill, minmax(min(16rem, 42%), 1fr));
+  gap: 1.75rem clamp(0.75rem, 2.5vw, 2rem);
+  margin: 0;
+  padding: 0;
+  list-style: none;
+}
+
+.album li { margin: 0 }
+.framed { display: grid; gap: 0.15rem; width: 100%; padding: 0; text-align: center; white-space: normal }
+.framed cite { margin-top: 0.6rem; line-height: 1.25; text-wrap: balance }
+.framed small { color: var(--dim); font-size: 0.85em }
+.framed .friend { color: #f08a6c }
+
+/* A picture has its room before it's painted, so that the wall holds still. */
+.hook { container-type: size; display: grid; place-items: end center; width: 100%; aspect-ratio: 1.45 }
+
+.hook canvas {
+  max-width: calc(100cqw - 20px);
+  max-height: calc(100cqh - 20px);
+  margin-bottom: 10px;
+  box-shadow: 0 0 0 1px #8a7a58, 0 0 0 7px var(--silk), 0 0 0 10px #17130f, 0 10px 22px 8px rgb(0 0 0 / 0.4);
+}
+
+@media (max-width: 640px) {
+  .album header { column-gap: 0.5rem }
+  .album h1 { font-size: 1.4rem }
+  .album .segmented { order: 1; flex: 1 1 100% }
+  .album .segmented button { flex: 1 }
+  .framed { font-size: 0.9rem }
+}
+
 /* In place of a painting that can't be shown */
 
 .notice {
@@ -203,11 +256,11 @@ main {
   justify-items: center;
   gap: 1.25rem;
   padding: 1.5rem;
-  background: var(--floor);
   color: var(--paper);
   text-align: center;
 }
 
+main > .notice { background: var(--floor) }
 .notice :is(h1, h2) { margin: 0; font-size: 2rem; font-weight: 400 }
 .notice p { max-width: 26rem; margin: 0; color: var(--dim) }
 

@@ -5,17 +5,24 @@ import ./album/painting { Painting }
 
 const link_prefix = "painting="
 
-pub type Screen = game | link(code: Text)
+pub type Screen = game | album | link(code: Text)
 
 pub live screen = screen_at(router.fragment(), router.query("landscape") is not none)
 pub live is_at_game = @screen is :game
 
 fn screen_at(fragment: Str, names_landscape: Bool) -> Screen {
+  if fragment == "album" { return :album }
   if fragment.strip_prefix(link_prefix) is some(code) { return :link(code) }
   if fragment.is_empty() or names_landscape { return :game }
 
   // The damage is in the link's prefix.
   :link("")
+}
+
+pub fn open_album() { router.push("#album") }
+
+pub fn close_album() {
+  router.replace(Href.on_this_site(router.url.cut('#').0) else panic("the page is on its own site"))
 }
 
 pub fn link_to(made: Painting) -> Text {

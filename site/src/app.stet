@@ -4,6 +4,7 @@ import ./finale { Finale }
 import ./hud { Hud }
 import ./play
 import ./viewing { FromLink }
+import ./wall { Album }
 import ./welcome { Welcome }
 
 fn key_down(event: KeyEvent) {
@@ -52,6 +53,7 @@ view Page() {
     ></canvas>
     match address.screen {
       :game => <Game/>
+      :album => <Album/>
       :link(code) => <FromLink code={code} key={code}/>
     }
   </main>

@@ -6,7 +6,7 @@ import ./point { Point }
 
 with test_tabs
 
-const all_buttons = "Jump again | New landscape | Save picture | Copy link"
+const all_buttons = "Jump again | New landscape | Save picture | Copy link | Album"
 
 fn buttons(tab: BrowserTab) -> Text { text_of(tab, "footer button") }
 
@@ -72,6 +72,7 @@ test "the buttons wait for a lull, whatever is tapped, wherever and however slow
   (control, target, gap) = each(
     (Control.space, "Jump again", 1450),
     (Control.finger, "Jump again", 500),
+    (Control.finger, "Album", 500),
     (Control.finger, css("#painting"), 1450),
     (Control.mouse, "New landscape", 1450),
     (Control.mouse, css("#painting"), 500),
@@ -96,6 +97,8 @@ test "the buttons wait for a lull, whatever is tapped, wherever and however slow
   wait(200ms)
   if target is "Jump again" | "New landscape" {
     expect text_of(tab, ".count") == "0 strokes"
+  } else if target == "Album" {
+    expect tab.is_visible("Your album")
   } else {
     expect buttons(tab) == all_buttons
   }
@@ -110,6 +113,7 @@ test "a press that began before the buttons appeared works none of them, and the
     (Control.finger, "New landscape"),
     (Control.finger, "Save picture"),
     (Control.finger, "Copy link"),
+    (Control.finger, "Album"),
   )
 
   // The lull is over before this press begins, so the buttons come with the painting.
@@ -127,6 +131,7 @@ test "a press that began before the buttons appeared works none of them, and the
   match target {
     "Save picture" => expect becomes_true(5s, () => tab.downloads().size == 1)
     "Copy link" => expect tab.copied() is not none
+    "Album" => expect tab.is_visible("Your album")
     else => expect text_of(tab, ".count") == "0 strokes"
   }
 }

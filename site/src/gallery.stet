@@ -82,6 +82,7 @@ pub view Gallery(
         <button on.click={if is_deliberate(event) { await copy_link() }}>
           "Copy link"
         </button>
+        <button on.click={if is_deliberate(event) { address.open_album() }}>"Album"</button>
       </div>
     </footer>
     if @uncopied_link is some(link) {

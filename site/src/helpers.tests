@@ -1,4 +1,5 @@
 // What the page tests share.
+import json
 import test_tabs { BrowserTab, becomes_true, css, open_blank_tab, wait }
 import ./album/painting { Painting }
 import ./ink/brush { Dab }
@@ -40,6 +41,21 @@ pub fn well_jumped(seed: Seed, count: Size) -> Painting {
   route = Landscape(seed).route()
   strokes = List.filled_by(count, beat => Stroke { spot: route.stop(beat), clearance: 830, is_on_mark: true })
   Painting { seed, strokes }
+}
+
+// Stores paintings as the page does. Their ids count up from 1, as their days in January do.
+pub fn open_album(paintings: [Painting], width: Int = 1280) -> BrowserTab {
+  tab = open_blank_tab()
+  tab.resize(width, 800)
+  tab.set_frame_rate(12)
+  for i, made in paintings {
+    date = "2027-01-{(i + 1).zero_pad(2)}T12:00:00Z"
+    record = json.fill(`{"code": ?, "kept_at": ?, "is_from_friend": false}`, made.code(), date)
+    tab.store(:local, "painting/{i + 1}", record)
+  }
+
+  tab.visit("/#album")
+  tab
 }
 
 pub fn link_to(made: Painting) -> Text { "/#painting={made.code()}" }

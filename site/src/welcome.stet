@@ -1,4 +1,5 @@
 // The title, which stands beside a jumper who is showing how it's done.
+import ./address
 import ./play
 
 pub view Welcome() {
@@ -13,13 +14,17 @@ pub view Welcome() {
       <dt>"Let go"</dt>
       <dd>"to come down and paint"</dd>
     </dl>
-    <StepIn/>
+    <div class="row">
+      <StepIn/>
+      // Anywhere else on the title, Space steps in.
+      <button on.keydown={event.stop_propagation()} on.click={address.open_album()}>"Album"</button>
+    </div>
     <small>"Use a mouse or a finger. Space alone works too, and aims for you."</small>
   </section>
 }
 
-pub view StepIn() {
-  <button class="primary" autofocus on.click={play.begin(play.requested_seed())}>
+pub view StepIn(has_focus: Bool = true) {
+  <button class="primary" autofocus={has_focus} on.click={play.begin(play.requested_seed())}>
     "Step in"
   </button>
 }

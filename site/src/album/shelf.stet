@@ -7,6 +7,8 @@
 import browser
 import json { Json }
 import page
+import storage
+import ./entries { Entry }
 import ./painting { Painting }
 
 const key_prefix = "painting/"
@@ -14,7 +16,40 @@ const key_prefix = "painting/"
 data Record { code: Text, kept_at: Moment, is_from_friend: Bool }
 Record is Json { is_saved = true }
 
+pub data Contents { entries: List<Entry>, unreadable_count: Int }
+
+// This goes up whenever any tab may have changed what's stored.
+pub var revision = 0
+
+live other_tabs = storage.watch(key_prefix, on.outside_change: @revision += 1)
+
 fn key_of(id: Str) -> Text { "{key_prefix}{id}" }
+
+// Only the views that need the album read it, so that a run costs the same however large it is.
+pub helper watched() {
+  pub var contents = read_all()
+  var read_at = @revision
+
+  task follow {
+    restart on @revision
+
+    if @read_at == @revision { return }
+    @contents = read_all()
+    @read_at = @revision
+  }
+}
+
+fn read_all() -> Contents {
+  keys = Storage.keys(:local).filter(key => key.starts_with(key_prefix))
+  readable = keys.filter_map(key => find(key[key_prefix.size..]))
+  Contents { unreadable_count: keys.size - readable.size, entries: readable }
+}
+
+fn find(id: Str) -> Entry? {
+  record = try json.try_decode<Record>(try Storage.get(:local, key_of(id)))
+  made = try Painting.from_code(record.code)
+  Entry { id, made, kept_at: record.kept_at, is_from_friend: record.is_from_friend }
+}
 
 // Returns the painting's id, or none if the browser refused it.
 pub fn keep(made: Painting, is_from_friend: Bool = false) -> Text? {
@@ -25,7 +60,10 @@ pub fn keep(made: Painting, is_from_friend: Bool = false) -> Text? {
   id
 }
 
-fn add(key: Str, text: Str) -> Bool { Storage.set_if_unchanged(:local, key, none, text) }
+fn add(key: Str, text: Str) -> Bool {
+  @revision += 1
+  Storage.set_if_unchanged(:local, key, none, text)
+}
 
 action keep_spare(key: Text, text: Text) {
   overlap if running
