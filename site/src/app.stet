@@ -1,4 +1,5 @@
 import browser
+import site
 import ./address
 import ./finale { Finale }
 import ./hud { Hud }
@@ -6,6 +7,8 @@ import ./play
 import ./viewing { FromLink }
 import ./wall { Album }
 import ./welcome { Welcome }
+
+const config = site.Config { wasm: ["site/src/ink/as_wasm"] }
 
 fn key_down(event: KeyEvent) {
   if not address.is_at_game { return }

@@ -6,6 +6,7 @@ import ./address
 import ./album/entries { Entry, Order, arranged }
 import ./album/painting { Painting }
 import ./album/shelf
+import ./ink/as_wasm
 import ./ink/miniature { Miniature }
 import ./land/landscape { Landscape }
 import ./scene/drawing
@@ -92,7 +93,7 @@ view Picture(id: Str, made: Painting) {
     source = made
 
     // A worker's script can't be loaded once the browser has gone offline.
-    fresh = Frozen.of(await worker.run(() => Miniature(source)) else Miniature(source))
+    fresh = Frozen.of(await worker.run(() => as_wasm.miniature_of(source)) else Miniature(source))
     if @miniatures.size >= most_miniatures { @miniatures.clear() }
     @miniatures[id] = fresh
     @small = fresh
