@@ -7,6 +7,7 @@
   --ink: #14161b;
   --faded-ink: #5d5953;
   --vermilion: #c7382a;
+  --coral: #f08a6c;
   --floor: #2b2926;
   --silk: #cfc3a4;
   --dim: #b9b2a4;
@@ -59,7 +60,7 @@ main {
 .welcome h1 { font-size: clamp(1.5rem, 7vh, 3.5rem); font-weight: 400; line-height: 1.02; text-wrap: wrap }
 .welcome h1 span { white-space: nowrap }
 .welcome dl { display: grid; grid-template-columns: auto 1fr; gap: 0.3rem 0.8rem }
-.welcome dt { color: #f08a6c; font: inherit; font-style: italic }
+.welcome dt { color: var(--coral); font: inherit; font-style: italic }
 .welcome dd { margin: 0 }
 .welcome button { height: auto; padding: 0.6rem 2.2rem; font-size: 1.2rem }
 .welcome button:not(.primary) { padding-inline: 1.4rem; background: none; color: inherit }
@@ -183,6 +184,7 @@ main {
 .label h2 { margin: 0 0 0.25rem; font-size: 1.5rem; font-style: italic; font-weight: 400 }
 .label p { margin: 0 }
 .craft, .best, .kept { color: var(--dim) }
+.kept.refused { color: var(--coral) }
 
 @media (max-width: 460px) {
   .gallery footer .row { flex: 1 1 100%; gap: 0.45rem }
@@ -212,7 +214,7 @@ main {
 
 .album header { display: flex; flex-wrap: wrap; align-items: center; gap: 0.75rem 1.5rem }
 .album h1 { flex: 1; margin: 0; outline: none; font-size: 2rem; font-weight: 400; white-space: nowrap }
-.unreadable { margin: 0; color: #f08a6c }
+.unreadable { margin: 0; color: var(--coral) }
 
 .album ul {
   display: grid;
@@ -227,7 +229,7 @@ main {
 .framed { display: grid; gap: 0.15rem; width: 100%; padding: 0; text-align: center; white-space: normal }
 .framed cite { margin-top: 0.6rem; line-height: 1.25; text-wrap: balance }
 .framed small { color: var(--dim); font-size: 0.85em }
-.framed .friend { color: #f08a6c }
+.framed .friend { color: var(--coral) }
 
 /* A picture has its room before it's painted, so that the wall holds still. */
 .hook { container-type: size; display: grid; place-items: end center; width: 100%; aspect-ratio: 1.45 }
@@ -238,6 +240,9 @@ main {
   margin-bottom: 10px;
   box-shadow: 0 0 0 1px #8a7a58, 0 0 0 7px var(--silk), 0 0 0 10px #17130f, 0 10px 22px 8px rgb(0 0 0 / 0.4);
 }
+
+.framed:hover cite { color: var(--coral) }
+.framed:focus-visible { outline: 2px solid var(--paper); outline-offset: 4px }
 
 @media (max-width: 640px) {
   .album header { column-gap: 0.5rem }

@@ -5,13 +5,14 @@ import ./album/painting { Painting }
 
 const link_prefix = "painting="
 
-pub type Screen = game | album | link(code: Text)
+pub type Screen = game | album | kept(id: Text) | link(code: Text)
 
 pub live screen = screen_at(router.fragment(), router.query("landscape") is not none)
 pub live is_at_game = @screen is :game
 
 fn screen_at(fragment: Str, names_landscape: Bool) -> Screen {
   if fragment == "album" { return :album }
+  if fragment.strip_prefix("album/") is some(id) { return :kept(id) }
   if fragment.strip_prefix(link_prefix) is some(code) { return :link(code) }
   if fragment.is_empty() or names_landscape { return :game }
 
@@ -20,6 +21,8 @@ fn screen_at(fragment: Str, names_landscape: Bool) -> Screen {
 }
 
 pub fn open_album() { router.push("#album") }
+pub fn open_kept(id: Str) { router.push("#album/{id}") }
+pub fn return_to_album() { router.return_to("#album") }
 
 pub fn close_album() {
   router.replace(Href.on_this_site(router.url.cut('#').0) else panic("the page is on its own site"))

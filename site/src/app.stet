@@ -1,10 +1,11 @@
 import browser
 import site
+import widgets/dialog
 import ./address
 import ./finale { Finale }
 import ./hud { Hud }
 import ./play
-import ./viewing { FromLink }
+import ./viewing { FromAlbum, FromLink }
 import ./wall { Album }
 import ./welcome { Welcome }
 
@@ -57,8 +58,10 @@ view Page() {
     match address.screen {
       :game => <Game/>
       :album => <Album/>
+      :kept(id) => <FromAlbum id={id} key={id}/>
       :link(code) => <FromLink code={code} key={code}/>
     }
+    <dialog.ConfirmDialog/>
   </main>
 }
 

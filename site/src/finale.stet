@@ -1,5 +1,6 @@
 // The ending, which hangs the run's own painting.
 import browser
+import ./album/shelf
 import ./area { Area }
 import ./gallery { Gallery, is_deliberate }
 import ./play
@@ -15,9 +16,7 @@ pub view Finale(frame: Area) {
     view picture() { <canvas id="painting" on.mount={keep_printed(element)}></canvas> }
     view notes() {
       <p class="best">"Your longest run: {play.longest_run.value.with_noun("stroke", "strokes")}"</p>
-      <p class="kept">
-        if play.kept_as is none { "Couldn't keep this painting" } else { "Kept in your album" }
-      </p>
+      <WhetherKept/>
     }
     view first_buttons() {
       <button
@@ -31,5 +30,26 @@ pub view Finale(frame: Area) {
         "New landscape"
       </button>
     }
+    view last_buttons() {}
   </Gallery>
+}
+
+view WhetherKept() {
+  var is_removed = false
+
+  task follow_album {
+    restart on shelf.revision
+
+    @is_removed = not shelf.is_stored(play.kept_as else return)
+  }
+
+  <p class="kept" class.refused={play.kept_as is none}>
+    if play.kept_as is none {
+      "Couldn't keep this painting"
+    } else if @is_removed {
+      "Removed from your album"
+    } else {
+      "Kept in your album"
+    }
+  </p>
 }

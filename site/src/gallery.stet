@@ -34,6 +34,7 @@ pub view Gallery(
   picture: view(),
   notes: view(),
   first_buttons: view(),
+  last_buttons: view(),
   is_hung: Bool = true,
   has_buttons: Bool = true,
 ) {
@@ -83,6 +84,7 @@ pub view Gallery(
           "Copy link"
         </button>
         <button on.click={if is_deliberate(event) { address.open_album() }}>"Album"</button>
+        last_buttons()
       </div>
     </footer>
     if @uncopied_link is some(link) {

@@ -9,7 +9,7 @@ import ./rules/spot { Spot }
 
 with test_tabs
 
-test "a link gives the very picture and label that its run ended with" {
+test "a link and the album give the very picture and label that the run ended with" {
   set_time_limit(5m)
 
   // The demonstration paints on the sheet first, which mustn't show.
@@ -44,6 +44,12 @@ test "a link gives the very picture and label that its run ended with" {
   expect text_of(friend, "h2, .contents, .craft") == label
   expect save_picture(friend) == picture
   expect friend.stored_keys(:local).is_empty()
+
+  tab.reload()
+  tab.click("Album")
+  tab.click(css(".framed"))
+  expect text_of(tab, "h2, .contents, .craft") == label
+  expect save_picture(tab) == picture and copy_link(tab) == link
 }
 
 test "150 strokes that are all off the mark fit in 2,000 characters, and more still open" {

@@ -1,27 +1,77 @@
 // Hangs a painting that was made at another time.
 import browser
+import locale
+import widgets/dialog
+import widgets/toasts
+import ./address
 import ./album/painting { Painting }
+import ./album/shelf
 import ./area { Area }
 import ./gallery { Gallery }
 import ./play
 import ./scene/sheet
 import ./welcome { StepIn }
 
+pub view FromAlbum(id: Str) {
+  var found = shelf.find(id)
+
+  if @found is some(entry) {
+    <Rehung made={entry.made}>
+      view notes() {
+        <p class="kept">
+          {locale.moment_date(entry.kept_at)}
+          if entry.is_from_friend { " · " <span>"From a friend"</span> }
+        </p>
+      }
+      view last_button() { <button on.click={ask_to_remove(id)}>"Remove"</button> }
+    </Rehung>
+  } else {
+    <section class="notice dark">
+      <h1>"This painting isn't in your album"</h1>
+      <p>"It has been removed, can't be read, or was kept in another browser."</p>
+      <button class="primary" autofocus on.click={address.return_to_album()}>"Album"</button>
+    </section>
+  }
+}
+
+action ask_to_remove(id: Text) {
+  skip if running
+
+  is_agreed = await dialog.confirm(
+    "Remove this painting?",
+    detail: "It will be gone from your album for good.",
+    accept: "Remove",
+    is_destructive: true,
+  )
+
+  if not is_agreed { return }
+  if not await shelf.remove(id) {
+    toasts.show("This browser couldn't remove the painting.", kind: :error)
+  } else if address.screen == :kept(id) {
+    address.return_to_album()
+  }
+}
+
 pub view FromLink(code: Str) {
   live found = Painting.from_code(code)
 
   if @found is some(made) {
-    <Rehung made={made}/>
+    <Rehung made={made}>
+      view notes() {}
+      view last_button() {}
+    </Rehung>
   } else {
     <section class="notice dark">
       <h1>"This link is damaged"</h1>
-      <p>"Part of it was lost or changed on the way. Ask for it again, or paint one of your own."</p>
+      <p>
+        "Part of it was lost or changed on the way. Ask for it again, or paint one of your own."
+      </p>
       <StepIn/>
     </section>
   }
 }
 
-view Rehung(made: Painting) {
+view Rehung(made: Painting, notes: view(), last_button: view()) {
   var frame: Area? = none
 
   fn keep_printed(canvas: HTMLCanvasElement) {
@@ -32,11 +82,14 @@ view Rehung(made: Painting) {
     }
   }
 
-  <Gallery made={made} frame={@frame}>
-    view picture() { <canvas id="painting" on.mount={await keep_printed(element)}></canvas> }
-    view notes() {}
+  <Gallery made={made} frame={@frame} notes={notes} last_buttons={last_button}>
+    view picture() {
+      <canvas id="painting" on.mount={await keep_printed(element)}></canvas>
+    }
     view first_buttons() {
-      <button class="primary" autofocus on.click={play.begin(made.seed)}>"Jump this landscape"</button>
+      <button class="primary" autofocus on.click={play.begin(made.seed)}>
+        "Jump this landscape"
+      </button>
     }
   </Gallery>
 }

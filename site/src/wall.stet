@@ -15,6 +15,7 @@ import ./welcome { StepIn }
 
 // These outlast a visit to one painting, so that the wall is as it was left.
 var order = Order.newest
+var last_chosen: Text? = none
 var miniatures = Map<Text, Frozen<Miniature>>()
 
 // That's a few screenfuls, and about 15 MB.
@@ -24,6 +25,10 @@ pub view Album() {
   live stored = shelf.watched()
   live shown = arranged(@stored.contents.entries, @order)
   live unreadable = @stored.contents.unreadable_count
+
+  task resume {
+    if @last_chosen.take() is some(id) { Window.focus("kept-{id}") }
+  }
 
   <section class="album dark">
     <header>
@@ -71,8 +76,13 @@ view Framed(entry: Entry) {
     }).observe(item)
   }
 
+  fn choose() {
+    @last_chosen = entry.id
+    address.open_kept(entry.id)
+  }
+
   <li on.mount={watch(element)}>
-    <div class="framed">
+    <button class="plain framed" id="kept-{entry.id}" on.click={choose()}>
       <span class="hook">
         if @is_in_view { <Picture id={entry.id} made={entry.made}/> }
       </span>
@@ -81,7 +91,7 @@ view Framed(entry: Entry) {
         "{locale.moment_date(entry.kept_at)} · {entry.made.strokes.size.with_noun("stroke", "strokes")}"
       </small>
       if entry.is_from_friend { <small class="friend">"From a friend"</small> }
-    </div>
+    </button>
   </li>
 }
 

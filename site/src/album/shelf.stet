@@ -45,7 +45,9 @@ fn read_all() -> Contents {
   Contents { unreadable_count: keys.size - readable.size, entries: readable }
 }
 
-fn find(id: Str) -> Entry? {
+pub fn is_stored(id: Str) -> Bool { Storage.get(:local, key_of(id)) is not none }
+
+pub fn find(id: Str) -> Entry? {
   record = try json.try_decode<Record>(try Storage.get(:local, key_of(id)))
   made = try Painting.from_code(record.code)
   Entry { id, made, kept_at: record.kept_at, is_from_friend: record.is_from_friend }
@@ -69,6 +71,16 @@ action keep_spare(key: Text, text: Text) {
   overlap if running
 
   _ = await Storage.set_file(key, File([text], "painting.json"))
+}
+
+// Returns false if the browser refused. The spare goes first, or it would bring the painting back.
+pub fn remove(id: Str) -> Bool {
+  claim before Storage.set(_, key, _) { key == key_of(id) }
+  claim before Storage.set_file(key, _) { key == key_of(id) }
+
+  _ = await Storage.set_file(key_of(id), none)
+  @revision += 1
+  Storage.set(:local, key_of(id), none)
 }
 
 task put_back_lost {
