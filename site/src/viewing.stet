@@ -56,10 +56,7 @@ pub view FromLink(code: Str) {
   live found = Painting.from_code(code)
 
   if @found is some(made) {
-    <Rehung made={made}>
-      view notes() {}
-      view last_button() {}
-    </Rehung>
+    <FromFriend made={made}/>
   } else {
     <section class="notice dark">
       <h1>"This link is damaged"</h1>
@@ -69,6 +66,34 @@ pub view FromLink(code: Str) {
       <StepIn/>
     </section>
   }
+}
+
+view FromFriend(made: Painting) {
+  var is_in_album = false
+  var is_refused = false
+
+  task follow_album {
+    restart on shelf.revision
+
+    @is_in_album = shelf.has(made)
+  }
+
+  fn keep() {
+    if not shelf.has(made) { @is_refused = shelf.keep(made, is_from_friend: true) is none }
+  }
+
+  <Rehung made={made}>
+    view notes() {
+      if @is_refused and not @is_in_album {
+        <p class="kept refused" role="alert">"Couldn't keep this painting"</p>
+      }
+    }
+    view last_button() {
+      <button aria-disabled={@is_in_album} on.click={keep()}>
+        if @is_in_album { "In your album" } else { "Keep" }
+      </button>
+    }
+  </Rehung>
 }
 
 view Rehung(made: Painting, notes: view(), last_button: view()) {

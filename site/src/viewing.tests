@@ -1,4 +1,5 @@
 import test_tabs { BrowserTab, becomes_true, css, open_tab, wait }
+import ./album/painting { Painting }
 import ./helpers { jump_well, link_to, open_album, open_game, painting_keys, text_of, well_jumped }
 
 with test_tabs
@@ -96,4 +97,58 @@ test "on a phone, the buttons leave the painting its room, and nothing scrolls s
   }
 
   expect_room_for_painting(tab, F64(width), F64(height))
+}
+
+test "a friend's painting is only kept on request, just once, and isn't my longest run" {
+  set_time_limit(3m)
+  link = link_to(well_jumped(512, 45))
+  tab = open_tab(link)
+  tab.set_frame_rate(12)
+  expect text_of(tab, "footer button")
+    == "Jump this landscape | Save picture | Copy link | Album | Keep"
+  tab.click("Album")
+  expect tab.is_visible("No paintings yet") and tab.stored_keys(:local).is_empty()
+
+  tab.visit(link)
+  tab.press_in("Keep", "space")
+  tab.press("space")
+  tab.click("Album")
+  expect text_of(tab, "li")
+    == "Early Spring over Long Rope Lake Mar 1, 2027 · 45 strokes From a friend"
+
+  tab.visit(link)
+  expect tab.is_visible("In your album") and not tab.is_visible("Keep")
+  tab.click("Jump this landscape")
+  expect tab.address() == "/?landscape=512" and text_of(tab, ".count") == "0 strokes"
+  tab.press("space")
+  wait(5600ms)
+  expect text_of(tab, ".contents, .best") == "1 mountain | Your longest run: 1 stroke"
+  tab.reload()
+  expect tab.is_visible(css(".welcome"))
+  tab.click("Album")
+  expect titles(tab).size == 2
+}
+
+test "a link is only in the album if its landscape and every stroke are the same" {
+  set_time_limit(2m)
+  mine = well_jumped(7, 2)
+  var nudged = mine
+  nudged.strokes[1].spot.x += 1
+  tab = open_album([mine])
+  for sent in [mine, nudged, Painting { ..mine, seed: 8 }, well_jumped(7, 1), well_jumped(7, 3)] {
+    tab.visit(link_to(sent))
+    expect text_of(tab, "footer button:last-child")
+      == (if sent == mine { "In your album" } else { "Keep" })
+  }
+}
+
+test "a full browser says that it couldn't keep a friend's painting, which can be tried again" {
+  set_time_limit(2m)
+  tab = open_tab(link_to(well_jumped(7, 1)))
+  for is_full in [true, false] {
+    tab.set_storage_full(is_full)
+    tab.click("Keep")
+    expect tab.is_visible("Couldn't keep this painting") == is_full
+    expect tab.is_visible("In your album") != is_full and painting_keys(tab).is_empty() == is_full
+  }
 }

@@ -39,16 +39,27 @@ pub helper watched() {
   }
 }
 
+fn stored_ids() -> List<Text> {
+  Storage.keys(:local).filter_map(key => key.strip_prefix(key_prefix).map(id => "{id}"))
+}
+
+fn record_of(id: Str) -> Record? { json.try_decode<Record>(try Storage.get(:local, key_of(id))) }
+
 fn read_all() -> Contents {
-  keys = Storage.keys(:local).filter(key => key.starts_with(key_prefix))
-  readable = keys.filter_map(key => find(key[key_prefix.size..]))
-  Contents { unreadable_count: keys.size - readable.size, entries: readable }
+  ids = stored_ids()
+  readable = ids.filter_map(id => find(id))
+  Contents { unreadable_count: ids.size - readable.size, entries: readable }
+}
+
+pub fn has(made: Painting) -> Bool {
+  code = made.code()
+  stored_ids().any(id => record_of(id)?.code == code)
 }
 
 pub fn is_stored(id: Str) -> Bool { Storage.get(:local, key_of(id)) is not none }
 
 pub fn find(id: Str) -> Entry? {
-  record = try json.try_decode<Record>(try Storage.get(:local, key_of(id)))
+  record = try record_of(id)
   made = try Painting.from_code(record.code)
   Entry { id, made, kept_at: record.kept_at, is_from_friend: record.is_from_friend }
 }
