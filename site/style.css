@@ -159,6 +159,15 @@ main {
 .hung .mount { box-shadow: 0 0 0 1px #8a7a58, 0 0 0 9px var(--silk), 0 14px 36px 8px rgb(0 0 0 / 0.45) }
 .mount canvas { display: block; width: 100% }
 
+/* The print stays whole beneath a replay, ready to be saved. */
+.picture { position: relative }
+.picture:has(#replay) #painting { visibility: hidden }
+#replay { position: absolute; inset: 0 }
+
+/* "Stop" is as wide as the words that it replaces, so that nothing moves. */
+.watch { flex-direction: column; gap: 0 }
+.watch::after { content: "Watch it painted"; height: 0; overflow: hidden; visibility: hidden }
+
 /* The zoom buttons lie over the painting, so they only show when they're wanted. A finger pinches. */
 .mount:not(:hover, :focus-within) button { opacity: 0 }
 
@@ -180,6 +189,8 @@ main {
 /* The buttons keep their room while they wait, so that the painting doesn't move when they come. */
 .gallery .waiting { visibility: hidden }
 
+.gallery footer .row { flex: 0 1 29rem }
+.gallery footer button { flex: auto }
 .hung footer { animation: appear 0.6s }
 .label h2 { margin: 0 0 0.25rem; font-size: 1.5rem; font-style: italic; font-weight: 400 }
 .label p { margin: 0 }
@@ -188,7 +199,7 @@ main {
 
 @media (max-width: 460px) {
   .gallery footer .row { flex: 1 1 100%; gap: 0.45rem }
-  .gallery footer button { flex: auto; padding-inline: 0.4rem; font-size: 0.9rem }
+  .gallery footer button { padding-inline: 0.4rem; font-size: 0.9rem }
 }
 
 @media (max-height: 500px) and (orientation: landscape) {

@@ -6,7 +6,8 @@ import ./point { Point }
 
 with test_tabs
 
-const all_buttons = "Jump again | New landscape | Save picture | Copy link | Album"
+const all_buttons =
+  "Jump again | New landscape | Save picture | Copy link | Watch it painted | Album"
 
 fn buttons(tab: BrowserTab) -> Text { text_of(tab, "footer button") }
 
@@ -113,6 +114,7 @@ test "a press that began before the buttons appeared works none of them, and the
     (Control.finger, "New landscape"),
     (Control.finger, "Save picture"),
     (Control.finger, "Copy link"),
+    (Control.finger, "Watch it painted"),
     (Control.finger, "Album"),
   )
 
@@ -131,6 +133,7 @@ test "a press that began before the buttons appeared works none of them, and the
   match target {
     "Save picture" => expect becomes_true(5s, () => tab.downloads().size == 1)
     "Copy link" => expect tab.copied() is not none
+    "Watch it painted" => expect tab.is_visible("Stop")
     "Album" => expect tab.is_visible("Your album")
     else => expect text_of(tab, ".count") == "0 strokes"
   }

@@ -8,6 +8,7 @@ import ./album/painting { Painting }
 import ./area { Area }
 import ./land/landscape { Landscape }
 import ./play
+import ./scene/replay
 import ./tally
 
 fn save_picture(title: Str) {
@@ -38,6 +39,7 @@ pub view Gallery(
   is_hung: Bool = true,
   has_buttons: Bool = true,
 ) {
+  var is_watching = false
   var uncopied_link: Text? = none
   live title = Landscape(made.seed).title
   live contents = tally.contents(made.strokes.size)
@@ -52,6 +54,12 @@ pub view Gallery(
     }
   }
 
+  fn watch(canvas: HTMLCanvasElement) {
+    document.on_keydown(event => if event.key == "Escape" { @is_watching = false })
+    if frame is some(kept) { await replay.play(made, kept, canvas) }
+    @is_watching = false
+  }
+
   <section class="gallery dark" class.hung={is_hung}>
     <div class="wall">
       if frame is none { <p role="status">"Unrolling the painting…"</p> }
@@ -61,7 +69,10 @@ pub view Gallery(
         style.width="min(100cqw, {100.0 * @shape}cqh)"
       >
         <Zoomable label="Your painting" most={4.0} wheel_zooms>
-          <div role="img" aria-label="An ink painting of {@contents}">picture()</div>
+          <div class="picture" role="img" aria-label="An ink painting of {@contents}">
+            picture()
+            if @is_watching { <canvas id="replay" on.mount={await watch(element)}></canvas> }
+          </div>
         </Zoomable>
       </div>
     </div>
@@ -82,6 +93,9 @@ pub view Gallery(
         </button>
         <button on.click={if is_deliberate(event) { await copy_link() }}>
           "Copy link"
+        </button>
+        <button class="watch" disabled={frame is none} on.click={if is_deliberate(event) { @is_watching = not @is_watching }}>
+          if @is_watching { "Stop" } else { "Watch it painted" }
         </button>
         <button on.click={if is_deliberate(event) { address.open_album() }}>"Album"</button>
         last_buttons()

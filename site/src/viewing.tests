@@ -105,7 +105,7 @@ test "a friend's painting is only kept on request, just once, and isn't my longe
   tab = open_tab(link)
   tab.set_frame_rate(12)
   expect text_of(tab, "footer button")
-    == "Jump this landscape | Save picture | Copy link | Album | Keep"
+    == "Jump this landscape | Save picture | Copy link | Watch it painted | Album | Keep"
   tab.click("Album")
   expect tab.is_visible("No paintings yet") and tab.stored_keys(:local).is_empty()
 

@@ -19,7 +19,7 @@ import ./signature
 pub const pixels_per_unit = 1.2
 
 // However long a painting is, the page gets a frame after this many of its strokes.
-const strokes_per_frame = 200
+pub const strokes_per_frame = 200
 
 pub type Sheet {
   surface: Pen,
@@ -40,10 +40,10 @@ pub fn Sheet.new() -> Sheet {
 
 pub fn Sheet.canvas(self) -> HTMLCanvasElement { @surface.canvas }
 
+pub fn Sheet.is_wiped(self) -> Bool { is_wiped(@surface) or is_wiped(@seal) }
+
 // A browser that wipes a canvas also undoes the scale that its pen was given.
-pub fn Sheet.is_wiped(self) -> Bool {
-  [@surface, @seal].any(pen => drawing.is_lost(pen) or pen.get_transform().is_identity)
-}
+pub fn is_wiped(pen: Pen) -> Bool { drawing.is_lost(pen) or pen.get_transform().is_identity }
 
 pub fn Sheet.clear(edit self) {
   @inked = area.nothing
@@ -55,7 +55,7 @@ pub fn Sheet.clear(edit self) {
 
 // Sizing a canvas resets its pen. Without that, Chromium dithers the paper once a pen has drawn a
 // gradient, and a painting's pixels would depend on the run before it.
-fn spread_paper(pen: Pen, part: Area) {
+pub fn spread_paper(pen: Pen, part: Area) {
   fit(pen.canvas, part)
   pen.scale(pixels_per_unit, pixels_per_unit)
   pen.translate(-part.from.x, -part.from.y)
@@ -139,7 +139,7 @@ fn Sheet.lay_all(edit self, dabs: [Dab]) {
   }
 }
 
-fn lay(surface: Pen, dab: Dab) {
+pub fn lay(surface: Pen, dab: Dab) {
   surface.fill_style = ink_at(dab.tone)
   if dab.mist is some(band) {
     fading = surface.create_linear_gradient(0, band.top, 0, band.bottom)
