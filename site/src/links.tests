@@ -115,4 +115,9 @@ test "going Back to a link pauses the run that began there" {
   expect text_of(tab, "h2") == "Early Spring over Long Rope Lake"
   tab.forward()
   expect text_of(tab, ".count, .hint") == "1 stroke | Paused. Press to carry on."
+
+  tab.back()
+  tab.click("Album")
+  tab.click("Close")
+  expect tab.address() == "/?landscape=512" and text_of(tab, ".count") == "1 stroke"
 }

@@ -153,6 +153,13 @@ pub fn pause() {
   if not @is_demo { @current.pause() }
 }
 
+// Back may lead to an address that was left during an earlier run.
+task name_landscape {
+  run while address.is_at_game and not @is_demo
+
+  router.replace("?landscape={@current.land.seed}")
+}
+
 task pause_when_away {
   loop {
     await Window.wait_for(["blur", "visibilitychange"])
