@@ -35,7 +35,7 @@ def start_chromium(profile):
 
 def receive(chromium, is_wanted):
     while True:
-        text = b""
+        text = bytearray()
         while (byte := chromium.stdout.read(1)) != b"\0":
             text += byte or sys.exit("Chromium has gone")
         if is_wanted(message := json.loads(text)):
