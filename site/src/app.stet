@@ -2,14 +2,27 @@ import browser
 import site
 import widgets/dialog
 import ./address
+import ./album/shelf
 import ./finale { Finale }
 import ./hud { Hud }
 import ./play
+import ./speaker
 import ./viewing { FromAlbum, FromLink }
 import ./wall { Album }
 import ./welcome { Welcome }
 
 const config = site.Config { wasm: ["site/src/ink/as_wasm"] }
+
+// Nothing else takes a painting from the album, or writes over one.
+claim never uses shelf.remove except [viewing.ask_to_remove]
+
+claim never uses Storage.set except [
+  shelf.add,
+  shelf.keep_spare,
+  shelf.remove,
+  play.note_length,
+  speaker.toggle,
+]
 
 fn key_down(event: KeyEvent) {
   if not address.is_at_game { return }

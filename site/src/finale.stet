@@ -13,9 +13,13 @@ fn keep_printed(canvas: HTMLCanvasElement) {
 // This is laid out unseen while the view rises, so that the camera can end exactly where it hangs.
 pub view Finale(frame: Area) {
   <Gallery made={play.painted} frame={frame} is_hung={play.is_hung} has_buttons={play.has_buttons}>
-    view picture() { <canvas id="painting" on.mount={keep_printed(element)}></canvas> }
+    view picture() {
+      <canvas id="painting" on.mount={keep_printed(element)}></canvas>
+    }
     view notes() {
-      <p class="best">"Your longest run: {play.longest_run.value.with_noun("stroke", "strokes")}"</p>
+      <p class="best">
+        "Your longest run: {play.longest_run.value.with_noun("stroke", "strokes")}"
+      </p>
       <WhetherKept/>
     }
     view first_buttons() {

@@ -71,7 +71,9 @@ pub view Gallery(
         <Zoomable label="Your painting" most={4.0} wheel_zooms>
           <div class="picture" role="img" aria-label="An ink painting of {@contents}">
             picture()
-            if @is_watching { <canvas id="replay" on.mount={await watch(element)}></canvas> }
+            if @is_watching {
+              <canvas id="replay" on.mount={await watch(element)}></canvas>
+            }
           </div>
         </Zoomable>
       </div>
@@ -94,10 +96,16 @@ pub view Gallery(
         <button on.click={if is_deliberate(event) { await copy_link() }}>
           "Copy link"
         </button>
-        <button class="watch" disabled={frame is none} on.click={if is_deliberate(event) { @is_watching = not @is_watching }}>
+        <button
+          class="watch"
+          disabled={frame is none}
+          on.click={if is_deliberate(event) { @is_watching = not @is_watching }}
+        >
           if @is_watching { "Stop" } else { "Watch it painted" }
         </button>
-        <button on.click={if is_deliberate(event) { address.open_album() }}>"Album"</button>
+        <button on.click={if is_deliberate(event) { address.open_album() }}>
+          "Album"
+        </button>
         last_buttons()
       </div>
     </footer>

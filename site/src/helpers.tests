@@ -39,7 +39,12 @@ pub fn painting_keys(tab: BrowserTab) -> List<Text> {
 // What a tap of Space on each cue paints.
 pub fn well_jumped(seed: Seed, count: Size) -> Painting {
   route = Landscape(seed).route()
-  strokes = List.filled_by(count, beat => Stroke { spot: route.stop(beat), clearance: 830, is_on_mark: true })
+  strokes = List.filled_by(count, beat => Stroke {
+    spot: route.stop(beat),
+    clearance: 830,
+    is_on_mark: true,
+  })
+
   Painting { seed, strokes }
 }
 

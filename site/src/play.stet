@@ -102,9 +102,10 @@ fn play_until(time: F64, is_drawn: Bool = true) {
 
 fn keep_run() {
   @kept_as = shelf.keep(@painted)
-  count = @current.run.strokes.size
-  @longest_run.change(it => it = max(it, count))
+  note_length(@current.run.strokes.size)
 }
+
+fn note_length(count: Int) { @longest_run.change(it => it = max(it, count)) }
 
 pub fn point(event: PointerEvent) {
   if @is_demo or @is_space_aiming { return }

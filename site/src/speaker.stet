@@ -44,12 +44,14 @@ fn ring(context: AudioContext, pitch: F64, loudness: F64, seconds: F64, bend: F6
   tone.stop(now + seconds)
 }
 
+fn toggle() { @is_on.set(not @is_on.value) }
+
 pub view SoundButton() {
   <button
     class="sound ghost icon"
     aria-label="Sound"
     aria-pressed={@is_on.value}
-    on.click={@is_on.set(not @is_on.value)}
+    on.click={toggle()}
   >
     <Icon name={if @is_on.value { icons.volume_2 } else { icons.volume_x }}/>
   </button>

@@ -4,8 +4,8 @@ import ./painting { Painting }
 pub data Entry { key id: Text, made: Painting, kept_at: Moment, is_from_friend: Bool }
 
 pub table Order | label: Str {
-  newest | "Newest first"
-  longest | "Longest first"
+  newest        | "Newest first"
+  longest       | "Longest first"
 }
 
 pub fn arranged(entries: [Entry], order: Order) -> List<Entry> {

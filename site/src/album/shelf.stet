@@ -74,6 +74,9 @@ pub fn keep(made: Painting, is_from_friend: Bool = false) -> Text? {
 }
 
 fn add(key: Str, text: Str) -> Bool {
+  claim before Storage.set_if_unchanged(_, _, replaced, _) { replaced is none }
+  claim Storage.set never called and Storage.set_file never called
+
   @revision += 1
   Storage.set_if_unchanged(:local, key, none, text)
 }

@@ -109,10 +109,14 @@ pub fn Sheet.print_onto(self, canvas: HTMLCanvasElement, frame: Area) {
 pub fn reprint(made: Painting, canvas: HTMLCanvasElement) -> Area {
   loop {
     var fresh = Sheet(), strokes_made = 0
-    mounting = await repainting.repaint(made, dab => lay(fresh.surface, dab), () => {
-      strokes_made += 1
-      if strokes_made % strokes_per_frame == 0 { _ = await Window.next_frame() }
-    })
+    mounting = await repainting.repaint(
+      made,
+      dab => lay(fresh.surface, dab),
+      () => {
+        strokes_made += 1
+        if strokes_made % strokes_per_frame == 0 { _ = await Window.next_frame() }
+      },
+    )
 
     if fresh.is_wiped() {
       _ = await Window.next_frame()
