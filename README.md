@@ -18,9 +18,11 @@ It's written in Stet, whose pages are experimental. It has only been tried in Ch
 
 Full strokes on the mark make a streak, which earns a star, a crane, a stag leap, the splits and a somersault. The finished painting can be zoomed, and saved as a PNG. The address names the landscape, so a friend can try the same one.
 
+Every painting hangs in your **Album**, where you can watch it painted again. **Copy link** gives an address that holds the painting itself.
+
 ## The rules that it keeps
 
-The proofs cover a run, its pauses, and the queue of ink on its way to the paper. They count in ticks, and are about calls that don't panic. They stop at the browser: the keys and the pointer, the conversion of time into ticks, the camera and every pixel are only tested. No rule rests on a check at run time.
+The proofs cover a run, its pauses, the queue of ink on its way to the paper, a painting's code, and the album's order. They count in ticks, and are about calls that don't panic. They stop at the browser: the keys and the pointer, the conversion of time into ticks, the camera and every pixel are only tested. No rule rests on the code's checking its own answer.
 
 ### Every mark can be reached in time
 
@@ -82,11 +84,36 @@ Every run is kept in this browser from the moment that the rope catches, and the
 
 The album is newest first, or by choice longest first, with ties newest first. With 300 paintings of 100 strokes, its first screenful shows within two seconds.
 
+Proved:
+- Only "Remove" can take a stored painting, and one removal touches one painting's key. Keeping only ever asks to fill a key that's empty.
+- Either order has each painting that was read, once, in the right place. Reading and drawing them is only tested.
+
+Only tested:
+- "Remove" waits for a yes, and takes the painting that's shown.
+- Which runs are kept and when, a full browser, two tabs, and paintings that can't be read.
+- A browser that's killed can lose its latest writes, so each painting has a spare copy, which puts it back. Clearing the site's data does erase the album.
+- The two seconds. It takes about one on four cores, and three if the workers' Wasm can't be loaded. That jumping is as smooth with a full album was measured by hand.
+- The keyboard, Back, and windows the size of a phone.
+
 ### A painting from the album or a link is the one that was made, or it isn't shown
 
 A link holds the whole painting, in at most 2,000 characters for up to 150 strokes. One that's cut short, or has a character changed, is called damaged, and none may crash or freeze the page. Looking at a link stores nothing. "Keep" adds its painting, dated now and marked "From a friend", unless the album already has that landscape with those very strokes. It never counts as your longest run.
 
 "Watch it painted" starts from bare paper, lays the strokes in order, and ends with the seal. The first starts at once, and then four a second, or evenly over 20 seconds if there are more than 80. Saving or copying meanwhile gives the whole painting.
+
+A link and the album hold a painting as the same code.
+
+Proved:
+- A painting's code reads back as that landscape with those very strokes, however many there are.
+- It's refused if it's cut short anywhere, or any one byte is changed. Wider damage is left to its 32-bit checksum, which doesn't stop anyone forging a painting.
+- For up to 150 strokes, it has at most 1,615 characters. That leaves 375 for the page's own address.
+
+Only tested:
+- After a run of 45 strokes, the pictures that are saved from the ending, the album and the link are the same file, and their labels match.
+- The damaged link's notice, "Keep", and a copy that the browser refuses.
+- A long link is painted over many frames, and only shown once it's whole. The longest that Chromium takes has about 195,000 strokes. Tried by hand, it took three and a half minutes, and the page answered throughout.
+- A miniature has its painting's frame and seal, and a sample of each stroke's ink. Its hairlines are a little darker.
+- What a replay shows. Only its count of the strokes that are due is proved. One of many thousands of strokes can fall behind.
 
 ### A short run is worth keeping
 
@@ -101,6 +128,10 @@ Nothing is proved about this. It's tested that the first press paints a full mou
 - A lull counts even if it's over before the painting hangs. Any of the mouse's buttons puts it off, anywhere on the page.
 - Drips and splashes leave no trace.
 - A corner is the seal's square and a margin round it. The picture is trimmed to the ink alone, wherever you fell.
+- The album also has "Step in", and "Close", which goes to the title or to the latest run. Going Back from a run pauses it.
+- Only the ending gives your longest run. A painting from the album has its date there.
+- "Newest" goes by the device's clock.
+- An address with a fragment that means nothing counts as a damaged link, unless it names a landscape.
 
 ## The code
 
@@ -108,11 +139,15 @@ Nothing is proved about this. It's tested that the first press paints a full mou
 |-|-|
 | rules/ | A run, in whole numbers, with its claims |
 | land/ | The landscape that a seed plans |
-| ink/ | The shapes that each stroke leaves, their queue for the paper, the frame and the seal's corner |
-| scene/ | The camera, the people and the canvas |
+| ink/ | The shapes that each stroke leaves, their queue for the paper, the frame, the seal's corner and miniatures |
+| scene/ | The camera, the people, the canvas and the replay |
+| album/ | A painting's code, and the paintings that are stored |
 | session.stet, play.stet | The clock and the aim, and the page's state |
-| app.stet, welcome.stet, hud.stet, gallery.stet | The views |
+| app.stet, address.stet | Which screen shows |
+| welcome.stet, hud.stet, finale.stet | The title, the run and its ending |
+| wall.stet, viewing.stet | The album, and a painting from it or from a link |
+| gallery.stet | How any painting hangs |
 
-test/mishaps.py stalls the built page, presses between its frames and wipes its canvases, which a page test can't do. To run it alone, use `stet build && SITE=site/tmp/site test/mishaps.py`.
+test/mishaps.py stalls the built page, presses between its frames, wipes its canvases, times a full album and opens huge links, which a page test can't do. To run it alone, use `stet build && SITE=site/tmp/site test/mishaps.py`.
 
-It uses Stet's look, icons, toasts and extra/zoomable. It leaves out widgets/shortcuts, which doesn't hear a key being let go, and widgets/dialog, since the press that ends a pause has to reach the game. The one button with only an icon is a loudspeaker, so it does without widgets/tooltips.
+It uses Stet's look, icons, toasts, widgets/dialog and extra/zoomable. A pause isn't a dialog, since the press that ends it has to reach the game. It leaves out widgets/shortcuts, which doesn't hear a key being let go, and widgets/tabs, since the album's two orders are one list and not two panels. The one button with only an icon is a loudspeaker, so it does without widgets/tooltips.
