@@ -1,5 +1,8 @@
 #!/usr/bin/env python3
-"""Runs each script in test/mishaps/ in the built page, to do what a page test can't."""
+"""Runs each script in test/mishaps/ in the built page, to do what a page test can't.
+
+An argument names another of test/'s folders to run instead.
+"""
 import http.server
 import json
 import os
@@ -11,6 +14,7 @@ import threading
 from pathlib import Path
 
 FOLDER = Path(__file__).parent / "mishaps"
+SCRIPTS = FOLDER.with_name(sys.argv[1]) if sys.argv[1:] else FOLDER
 
 
 class Site(http.server.SimpleHTTPRequestHandler):
@@ -66,7 +70,7 @@ server = http.server.ThreadingHTTPServer(("127.0.0.1", 0), Site)
 threading.Thread(target=server.serve_forever, daemon=True).start()
 with tempfile.TemporaryDirectory(ignore_cleanup_errors=True) as profile:
     with start_chromium(profile) as chromium:
-        failures = {it.name: failure_of(chromium, it) for it in sorted(FOLDER.glob("*.test.js"))}
+        failures = {it.name: failure_of(chromium, it) for it in sorted(SCRIPTS.glob("*.test.js"))}
 
 for name, failure in failures.items():
     print(f"{name}: {failure or 'passed'}")
