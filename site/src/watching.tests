@@ -1,4 +1,4 @@
-import test_tabs { BrowserTab, TestColor, css, open_tab, wait }
+import test_tabs { BrowserTab, TestColor, becomes_true, css, open_tab, wait }
 import ./album/painting { Painting }
 import ./helpers { copy_link, link_to, open_game, painting_keys, save_picture, well_jumped }
 import ./ink/repainting { Mounting }
@@ -44,16 +44,14 @@ test "the strokes come in order and the seal last, while saving and copying give
   expect seen(tab, made, mounting) == "mountain"
   wait(3100ms)
   expect seen(tab, made, mounting) == "mountain pine"
-  expect save_picture(tab) == whole and copy_link(tab) == link_to(made)
-
-  // Waiting for the file moved the clock on, so this starts over.
-  tab.click("Stop")
-  tab.click("Watch it painted")
-  wait(11s)
+  tab.click("Save picture")
+  expect copy_link(tab) == link_to(made)
+  wait(6s)
   expect seen(tab, made, mounting) == "mountain pine pagoda"
   wait(4s)
   expect seen(tab, made, mounting) == "mountain pine pagoda seal"
   expect tab.screen() == wall and painting_keys(tab).is_empty()
+  expect becomes_true(5s, () => tab.downloads().size == 2) and tab.downloads()[1].body == whole
 }
 
 test "Stop or Escape shows the finished painting, which is still kept just once" {
