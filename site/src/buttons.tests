@@ -131,7 +131,7 @@ test "a press that began before the buttons appeared works none of them, and the
 
   control.tap(tab, place)
   match target {
-    "Save picture" => expect becomes_true(5s, () => tab.downloads().size == 1)
+    "Save picture" => expect becomes_true(helpers.time_to_save, () => tab.downloads().size == 1)
     "Copy link" => expect tab.copied() is not none
     "Watch it painted" => expect tab.is_visible("Stop")
     "Album" => expect tab.is_visible("Your album")

@@ -124,7 +124,7 @@ test "the signature is the outline of the sprawled jumper" {
 
 fn save(tab: BrowserTab) -> TestFile {
   tab.click("Save picture")
-  expect becomes_true(5s, () => tab.downloads().size == 1)
+  expect becomes_true(helpers.time_to_save, () => tab.downloads().size == 1)
   tab.downloads()[0]
 }
 

@@ -73,10 +73,13 @@ pub fn copy_link(tab: BrowserTab) -> Text {
   "/#{link.cut_text("/#").1 else panic("the link has no fragment")}"
 }
 
+// Chromium makes a PNG in real time, while the page's clock races ahead.
+pub const time_to_save = 1m
+
 pub fn save_picture(tab: BrowserTab) -> List<u8> {
   before = tab.downloads().size
   tab.click("Save picture")
-  expect becomes_true(5s, () => tab.downloads().size == before + 1)
+  expect becomes_true(time_to_save, () => tab.downloads().size == before + 1)
   tab.downloads()[before].body
 }
 

@@ -64,7 +64,10 @@ test "the keyboard alone chooses a painting, and Back finds the album as it was 
   expect text_of(tab, "h2") == cloud and tab.is_focused("Jump this landscape")
   tab.press("tab")
   tab.press("space")
-  expect becomes_true(5s, () => tab.downloads().map(it => it.name) == ["{cloud}.png"])
+  expect becomes_true(
+    helpers.time_to_save,
+    () => tab.downloads().map(it => it.name) == ["{cloud}.png"],
+  )
 
   tab.back()
   expect tab.attribute("Longest first", "aria-pressed") == "true" and tab.is_focused(picture(20))

@@ -51,7 +51,8 @@ test "the strokes come in order and the seal last, while saving and copying give
   wait(4s)
   expect seen(tab, made, mounting) == "mountain pine pagoda seal"
   expect tab.screen() == wall and painting_keys(tab).is_empty()
-  expect becomes_true(5s, () => tab.downloads().size == 2) and tab.downloads()[1].body == whole
+  expect becomes_true(helpers.time_to_save, () => tab.downloads().size == 2)
+    and tab.downloads()[1].body == whole
 }
 
 test "Stop or Escape shows the finished painting, which is still kept just once" {
