@@ -15,6 +15,7 @@ fn remove(tab: BrowserTab, place: Int) {
   tab.click("Remove")
   tab.click(css("dialog button", text: "Remove"))
   expect becomes_true(1s, () => tab.is_visible("Your album"))
+  expect tab.is_focused(css("h1"))
 }
 
 test "removing asks first, takes only that painting, and leaves the longest run" {

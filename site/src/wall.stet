@@ -27,7 +27,8 @@ pub view Album() {
   live unreadable = @stored.contents.unreadable_count
 
   task resume {
-    if @last_chosen.take() is some(id) { Window.focus("kept-{id}") }
+    id = @last_chosen.take() else return
+    if shelf.is_stored(id) { Window.focus("kept-{id}") }
   }
 
   <section class="album dark">
