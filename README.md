@@ -20,6 +20,20 @@ Full strokes on the mark make a streak, which earns a star, a crane, a stag leap
 
 Every painting hangs in your **Album**, where you can watch it painted again. **Copy link** gives an address that holds the painting itself.
 
+## The villages
+
+The name in a landscape's title decides its village:
+
+| Name | Village | Strokes 22 to 29, in order |
+|-|-|-|
+| Heron, Wild Goose, Skipping Stone | A fishing hamlet | cottage, cottage, cottage, pavilion, cottage, cottage, cottage, cottage |
+| Hermit’s, Cold Moon, Lost Sandal | A monastery | hall, pavilion, pagoda, hall, hall, pavilion, pagoda, pavilion |
+| Two Sisters, Long Rope, Plum Blossom | A town | pagoda, cottage, hall, cottage, cottage, hall, cottage, pavilion |
+
+A building goes by its stroke's number, wherever you land and however dry it is. Strokes 30 to 32 are three boats. The label counts all eleven as rooftops, and doesn't name the village.
+
+Every landscape once had the town. A painting from then keeps it, in the album and in its links, since that's the painting that was made. "Jump this landscape" starts a new run, which has the village that the name calls for.
+
 ## The rules that it keeps
 
 The proofs cover a run, its pauses, the queue of ink on its way to the paper, a painting's code, and the album's order. They count in ticks, and are about calls that don't panic. They stop at the browser: the keys and the pointer, the conversion of time into ticks, the camera and every pixel are only tested. No rule rests on the code's checking its own answer.
@@ -97,9 +111,11 @@ Only tested:
 
 ### A painting from the album or a link is the one that was made, or it isn't shown
 
-A link holds the whole painting, in at most 2,000 characters for up to 150 strokes. One that's cut short, or has a character changed, is called damaged, and none may crash or freeze the page. Looking at a link stores nothing. "Keep" adds its painting, dated now and marked "From a friend", unless the album already has that landscape with those very strokes. It never counts as your longest run.
+A link holds the whole painting, in at most 2,000 characters for up to 150 strokes. One that's cut short, or has a character changed, is called damaged, and none may crash or freeze the page. Looking at a link stores nothing. "Keep" adds its painting, dated now and marked "From a friend", unless the album already has that landscape with those very strokes, down to their buildings. It never counts as your longest run.
 
 "Watch it painted" starts from bare paper, lays the strokes in order, and ends with the seal. The first starts at once, and then four a second, or evenly over 20 seconds if there are more than 80. Saving or copying meanwhile gives the whole painting.
+
+"Save picture" gives its file within five seconds.
 
 A link and the album hold a painting as the same code.
 
