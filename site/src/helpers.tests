@@ -38,14 +38,15 @@ pub fn painting_keys(tab: BrowserTab) -> List<Text> {
 
 // What a tap of Space on each cue paints.
 pub fn well_jumped(seed: Seed, count: Size) -> Painting {
-  route = Landscape(seed).route()
+  land = Landscape(seed)
+  route = land.route()
   strokes = List.filled_by(count, beat => Stroke {
     spot: route.stop(beat),
     clearance: 830,
     is_on_mark: true,
   })
 
-  Painting { seed, strokes }
+  Painting(land, strokes)
 }
 
 // Stores paintings as the page does. Their ids count up from 1, as their days in January do.

@@ -4,6 +4,7 @@ import ./album/painting { Painting }
 import ./helpers {
   copy_link, link_to, ms_to_cue, open_game, save_picture, stage, text_of, well_jumped,
 }
+import ./land/landscape { Landscape }
 import ./rules/game { Stroke }
 import ./rules/spot { Spot }
 
@@ -61,7 +62,7 @@ test "150 strokes that are all off the mark fit in 2,000 characters, and more st
     is_on_mark: false,
   })
 
-  link = link_to(Painting { seed: 99_999, strokes })
+  link = link_to(Painting(Landscape(99_999), strokes))
   tab = open_tab(link)
   expect becomes_true(1s, () => tab.is_visible(css("#painting")) and tab.is_enabled("Save picture"))
   expect text_of(tab, ".craft") == "{count} strokes: {min(count, 280)} full, 0 on the mark"

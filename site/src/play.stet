@@ -40,7 +40,7 @@ pub live has_buttons = @buttons_shown_at is not none
 // Whether the latest press began before then.
 pub var is_press_left_over = false
 
-pub live painted = Painting { seed: @current.land.seed, strokes: @current.run.strokes }
+pub live painted = Painting(@current.land, @current.run.strokes)
 
 // The run's id in the album, once the rope has caught, unless the browser refused it.
 pub var kept_as: Text? = none

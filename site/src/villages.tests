@@ -2,16 +2,19 @@
 import test_tabs { BrowserTab, css, open_tab, wait }
 import ./album/painting { Painting }
 import ./chance { Dice }
-import ./helpers { copy_link }
+import ./helpers { copy_link, link_to }
 import ./ink/brush { Brush }
 import ./ink/repainting
 import ./ink/rooftop
-import ./land/landscape { Building, Landscape }
+import ./land/landscape { Landscape }
+import ./land/villages { Building, Village }
 import ./point { Point }
 
 with test_tabs
 
 const town = "pagoda cottage hall cottage cottage hall cottage pavilion"
+const hamlet = "cottage cottage cottage pavilion cottage cottage cottage cottage"
+const monastery = "hall pavilion pagoda hall hall pavilion pagoda pavilion"
 const boats = "boat boat boat"
 
 // Places on a building's darkest lines, from its foot. The dice say which way a boat faces.
@@ -68,19 +71,29 @@ test "an old painting has the very ink that it had" {
   expect count == 1936 and total.is_near(454_486_871.0, 1.0)
 }
 
-test "an old painting keeps its town in a link, in the album and as it's watched" {
-  set_time_limit(3m)
-  (made, link) = (old_painting(), "/#painting={old_code}")
+fn expect_street_everywhere(link: Str, made: Painting, street: Str) {
   tab = open_tab(link)
   tab.set_frame_rate(4)
-  expect rooftops_seen(tab, made) == "{town} {boats}"
+  expect rooftops_seen(tab, made) == "{street} {boats}"
 
   tab.click("Keep")
   tab.click("Album")
   tab.click(css(".framed"))
-  expect rooftops_seen(tab, made) == "{town} {boats}" and copy_link(tab) == link
+  expect rooftops_seen(tab, made) == "{street} {boats}" and copy_link(tab) == link
 
   tab.click("Watch it painted")
   wait(7600ms)
-  expect tab.is_visible("Stop") and rooftops_seen(tab, made).starts_with(town)
+  expect tab.is_visible("Stop") and rooftops_seen(tab, made).starts_with(street)
+}
+
+test "an old painting keeps its town in a link, in the album and as it's watched" {
+  set_time_limit(3m)
+  expect_street_everywhere("/#painting={old_code}", old_painting(), town)
+}
+
+test "a hamlet or a monastery is kept in the same way" {
+  set_time_limit(3m)
+  (village, street) = each((Village.hamlet, hamlet), (Village.monastery, monastery))
+  made = Painting { ..old_painting(), village }
+  expect_street_everywhere(link_to(made), made, street)
 }

@@ -3,7 +3,6 @@ import ./album/painting { Painting }
 import ./helpers { copy_link, link_to, open_game, painting_keys, save_picture, well_jumped }
 import ./ink/repainting { Mounting }
 import ./ink/strokes
-import ./land/landscape { Landscape }
 import ./point { Point }
 
 with test_tabs
@@ -18,7 +17,7 @@ fn color_on(tab: BrowserTab, mounting: Mounting, place: Point) -> TestColor {
 fn seen(tab: BrowserTab, made: Painting, mounting: Mounting) -> Text {
   var found = List<Text>()
   for (beat, name) in [(0, "mountain"), (8, "pine"), (21, "pagoda")] {
-    outline = strokes.dabs(Landscape(made.seed), beat, made.strokes[beat])[0].shapes[0]
+    outline = strokes.dabs(made.landscape(), beat, made.strokes[beat])[0].shapes[0]
     middle = outline[outline.size / 4].toward(outline[outline.size - 1 - outline.size / 4], 0.5)
     if color_on(tab, mounting, middle).r < (if beat == 0 { 200 } else { 80 }) { found.push(name) }
   }

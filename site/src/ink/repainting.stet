@@ -2,7 +2,6 @@
 // has the ink of one.
 import ../album/painting { Painting }
 import ../area { Area }
-import ../land/landscape { Landscape }
 import ../point { Point }
 import ./brush { Dab }
 import ./framing
@@ -13,7 +12,7 @@ pub data Mounting { frame: Area, seal_place: Point }
 
 // `rest` is called each time that a stroke's ink has been made.
 pub fn repaint(made: Painting, lay: fn(Dab), rest: fn()) -> Mounting {
-  land = Landscape(made.seed)
+  land = made.landscape()
   var inked = area.nothing, extents = List<Area>()
   for beat, stroke in made.strokes {
     var extent = area.nothing

@@ -1,7 +1,8 @@
+import ../land/landscape { Landscape }
 import ../rules/game { Stroke }
 
 fn expect_repainted(made: Painting) {
-  land = Landscape(made.seed)
+  land = Landscape(made.seed, village: made.village)
   var ink = List<Dab>(), inked = area.nothing, laid = List<Dab>()
   for beat, stroke in made.strokes { ink.append(strokes.dabs(land, beat, stroke)) }
   for dab in ink { inked = framing.with_dab(inked, dab) }
@@ -25,5 +26,5 @@ test "so has one with birds in every corner" {
     Stroke { spot: place.nearest_spot(), clearance: 830, is_on_mark: false }
   })
 
-  expect_repainted(Painting { seed: 7, strokes: strokes_made })
+  expect_repainted(Painting { seed: 7, village: :monastery, strokes: strokes_made })
 }

@@ -1,5 +1,5 @@
 // Buildings and boats. Each stands on the place where the jumper landed.
-import ../land/landscape { Building }
+import ../land/villages { Building }
 import ../point { Point, ease, mix, spread }
 import ./brush { Brush, curve, line, sliver }
 

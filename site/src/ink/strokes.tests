@@ -1,5 +1,6 @@
 import ../helpers { bare_paper, red_at }
 import ../land/landscape { Seed }
+import ../land/villages { Village }
 import ../rules/spot { Spot }
 
 fn stroke_with(clearance: Lift) -> Stroke {
@@ -43,9 +44,10 @@ test "a stroke goes where the jumper landed" {
 
 test "a building's stroke has ground beneath it, however dry, and a boat's has water" (
   seed: Seed,
+  village: Village,
   clearance: Lift,
 ) {
-  (land, stroke) = (Landscape(seed), stroke_with(clearance))
+  (land, stroke) = (Landscape(seed, village: village), stroke_with(clearance))
   for beat in 21..32 {
     ink = dabs(land, beat, stroke)
     beneath = List.filled_by(12, i => Point(F64(i % 3 - 1) * 30.0, F64(i / 3 + 1) * 4.5))
@@ -55,8 +57,8 @@ test "a building's stroke has ground beneath it, however dry, and a boat's has w
   }
 }
 
-test "on the marks, no building's bank reaches a boat" (seed: Seed) {
-  land = Landscape(seed)
+test "on the marks, no building's bank reaches a boat" (seed: Seed, village: Village) {
+  land = Landscape(seed, village: village)
   stops = land.route().opening
   for beat in 21..29 {
     ink = dabs(land, beat, Stroke { ..stroke_with(830), spot: stops[beat] })

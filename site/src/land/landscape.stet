@@ -8,11 +8,10 @@ import ../rules/spot
 import ../rules/tempo
 import ./layouts { Layout }
 import ./ridge { Ridge }
+import ./villages { Building, Village }
 
 pub const last_seed = 99_999
 pub type Seed = Int where 1 <= it <= last_seed
-
-pub type Building = pagoda | hall | cottage | pavilion | boat
 
 pub type Motif =
   | mountain(Ridge)
@@ -23,6 +22,7 @@ pub type Motif =
 pub type Landscape {
   pub readonly seed: Seed,
   pub readonly title: Text,
+  pub readonly village: Village,
   places: List<Point> = [],
   motifs: List<Motif> = [],
 }
@@ -40,12 +40,13 @@ const names: List<Text> = [
   "Plum Blossom", "Lost Sandal",
 ]
 
-pub fn Landscape.new(seed: Seed) -> Landscape {
+pub fn Landscape.new(seed: Seed, village: Village = :town) -> Landscape {
   var dice = Dice(seed, 0)
   layout = dice.pick(layouts.all)
   is_mirrored = dice.side() < 0.0
   chosen = if is_mirrored { layout.mirrored() } else { layout }
-  var land = Landscape { seed, title: "{dice.pick(moods)} over {dice.pick(names)} {chosen.name}" }
+  title = "{dice.pick(moods)} over {dice.pick(names)} {chosen.name}"
+  var land = Landscape { seed, title, village }
   land.raise_mountains(chosen, edit dice)
   land.plant_pines(chosen, edit dice)
   land.build_village(chosen, edit dice)
@@ -100,15 +101,12 @@ fn Landscape.plant_pines(edit self, layout: Layout, edit dice: Dice) {
   }
 }
 
-const village: List<Building> = [
-  :pagoda, :cottage, :hall, :cottage, :cottage, :hall, :cottage, :pavilion,
-]
-
 fn Landscape.build_village(edit self, layout: Layout, edit dice: Dice) {
-  for i, share in spread(village.size) {
+  buildings = @village.buildings()
+  for i, share in spread(buildings.size) {
     side_of_street = Point(0.0, if i % 2 == 0 { -26.0 } else { 26.0 })
     place = layout.street.0.toward(layout.street.1, share) + side_of_street + nudge(edit dice) * 0.7
-    @add(place, :rooftop(village[i], dice.between(88.0, 112.0)))
+    @add(place, :rooftop(buildings[i], dice.between(88.0, 112.0)))
   }
 
   for share in spread(3) {

@@ -35,3 +35,14 @@ test "a seed always gives the same landscape, and the next seed gives another" {
   expect Landscape(seed) == Landscape(seed)
   expect Landscape(seed).route() != Landscape(seed + 1).route()
 }
+
+test "a village changes nothing of a landscape but its eight buildings" (
+  seed: Seed,
+  village: Village,
+) {
+  (land, with_town) = (Landscape(seed, village: village), Landscape(seed, village: :town))
+  expect land.title == with_town.title and land.route() == with_town.route()
+  for beat in 0..200 {
+    expect 21 <= beat < 29 or land.motif(beat) == with_town.motif(beat)
+  }
+}

@@ -4,7 +4,6 @@ import browser
 import ../album/painting { Painting }
 import ../area { Area }
 import ../ink/soaking { WetInk }
-import ../land/landscape { Landscape }
 import ./drawing
 import ./sheet { strokes_per_frame }
 
@@ -18,7 +17,7 @@ fn strokes_begun(count: Size, ms: Size) -> Size {
 }
 
 pub fn play(made: Painting, frame: Area, canvas: HTMLCanvasElement) {
-  (land, pen) = (Landscape(made.seed), drawing.pen_for(canvas))
+  (land, pen) = (made.landscape(), drawing.pen_for(canvas))
   sheet.spread_paper(pen, frame)
   start = await Window.next_frame()
   var wet = WetInk(), last_frame = start
