@@ -2,13 +2,16 @@
 import test_tabs { BrowserTab, css, open_tab, wait }
 import ./album/painting { Painting }
 import ./chance { Dice }
-import ./helpers { copy_link, link_to }
+import ./helpers {
+  copy_link, jump_well, link_to, ms_to_cue, open_album, open_game, stage, text_of, well_jumped,
+}
 import ./ink/brush { Brush }
 import ./ink/repainting
 import ./ink/rooftop
+import ./ink/strokes
 import ./land/landscape { Landscape }
 import ./land/villages { Building, Village }
-import ./point { Point }
+import ./point { Point, ease }
 
 with test_tabs
 
@@ -17,12 +20,15 @@ const hamlet = "cottage cottage cottage pavilion cottage cottage cottage cottage
 const monastery = "hall pavilion pagoda hall hall pavilion pagoda pavilion"
 const boats = "boat boat boat"
 
-// Places on a building's darkest lines, from its foot. The dice say which way a boat faces.
-fn landmarks(building: Building, size: F64, dice: Dice) -> List<Point> {
-  var loaded = Brush { dice, load: 1.0 }
+// The thickest place on each of a building's darkest lines, from its foot. A dry line has gaps.
+fn landmarks(building: Building, size: F64, take loaded: Brush) -> List<Point> {
   rooftop.paint(edit loaded, building, size)
-  lines = loaded.dabs.filter(dab => dab.tone >= 0.8).map(dab => dab.shapes[0])
-  lines.map(line => line[line.size / 4].toward(line[line.size - 1 - line.size / 4], 0.5))
+  loaded.dabs.filter(dab => dab.tone >= 0.75).filter_map(dab => {
+    line = dab.shapes[0]
+    crossings = List.filled_by(line.size / 2, i => (line[i], line[line.size - 1 - i]))
+    (left, right) = try crossings.max_by(it => (it.0 - it.1).length())
+    left.toward(right, 0.5)
+  })
 }
 
 // Names each rooftop by whichever building's lines are darkest there on the canvas.
@@ -34,9 +40,10 @@ fn rooftops_seen(tab: BrowserTab, made: Painting) -> Text {
   for beat in 21..min(made.strokes.size, 32) {
     :rooftop(_, size) = land.motif(beat) else panic("stroke {beat + 1} isn't a rooftop")
     foot = Point.from_spot(made.strokes[beat].spot) - frame.from
+    load = ease(F64(made.strokes[beat].clearance), 250.0, 720.0)
+    loaded = Brush { dice: Dice(made.seed, beat + 1), load }
     reds = Building.all.map(building => {
-      pixels =
-        landmarks(building, size, Dice(made.seed, beat + 1)).map(place => (foot + place) * scale)
+      pixels = landmarks(building, size, loaded).map(place => (foot + place) * scale)
       pixels.sum(pixel => Int(tab.color_at(canvas, pixel.x, pixel.y).r)) / pixels.size
     })
 
@@ -96,4 +103,90 @@ test "a hamlet or a monastery is kept in the same way" {
   (village, street) = each((Village.hamlet, hamlet), (Village.monastery, monastery))
   made = Painting { ..old_painting(), village }
   expect_street_everywhere(link_to(made), made, street)
+}
+
+// Waits for the ending, and returns its painting. A small window is quicker to jump in.
+fn ending_of(tab: BrowserTab) -> Painting {
+  wait(4s)
+  tab.resize(1280, 800)
+  Painting.from_code(copy_link(tab).cut('=').1 else "") else panic("the link can't be read")
+}
+
+test "a run paints the village that its landscape's name calls for" {
+  set_time_limit(5m)
+  (seed, jumps, title, contents, rooftops) = each(
+    (7, 32, "Drifting Cloud over Lost Sandal River", " and 11 rooftops", "{monastery} {boats}"),
+    (17, 24, "Last Light over Lost Sandal Gorge", " and 3 rooftops", "hall pavilion pagoda"),
+    (
+      512,
+      45,
+      "Early Spring over Long Rope Lake",
+      ", 11 rooftops and 13 flights of birds",
+      "{town} {boats}",
+    ),
+  )
+
+  tab = open_game(landscape: seed, width: 240, height: 160)
+  jump_well(tab, jumps)
+  made = ending_of(tab)
+  expect text_of(tab, "h2, .contents") == "{title} | 8 mountains, 13 pines{contents}"
+  expect rooftops_seen(tab, made) == rooftops
+}
+
+test "jumping an old painting's landscape paints its hamlet, and so does jumping again" {
+  set_time_limit(5m)
+  tab = open_album([old_painting()])
+  tab.click(css(".framed"))
+  for (button, jumps, rooftops) in [
+    ("Jump this landscape", 32, "{hamlet} {boats}"),
+    ("Jump again", 22, "cottage"),
+  ] {
+    tab.click(button)
+    tab.resize(240, 160)
+    wait(400ms)
+    jump_well(tab, jumps)
+    expect rooftops_seen(tab, ending_of(tab)) == rooftops
+  }
+
+  tab.reload()
+  tab.click("Album")
+  tab.click(css("li:nth-child(2) .framed"))
+  expect text_of(tab, "h2, .contents")
+    == "Clearing Rain over Wild Goose Lake | 8 mountains, 13 pines and 11 rooftops"
+  expect rooftops_seen(tab, well_jumped(9, 32)) == "{hamlet} {boats}"
+
+  tab.visit("/#album/1")
+  expect rooftops_seen(tab, old_painting()) == "{town} {boats}"
+}
+
+test "a late spring that misses the mark paints the same building, dry and on its bank" {
+  set_time_limit(5m)
+  tab = open_game(landscape: 7, width: 240, height: 160)
+  jump_well(tab, 23)
+  wait(160ms)
+  tab.finger_down(stage(), 20.0, 100.0)
+  tab.finger_up()
+  wait(1ms * (ms_to_cue(24) - ms_to_cue(23) - 160))
+  tab.press("space")
+  wait(700ms)
+
+  made = ending_of(tab)
+  late = made.strokes[23]
+  expect strokes.finish(late.clearance) == :dry and not late.is_on_mark
+  expect rooftops_seen(tab, made) == "hall pavilion pagoda hall"
+
+  // It's far from any other ink, and bare paper's red is 248.
+  beneath = Point.from_spot(late.spot) + Point(0.0, 10.0)
+  frame = repainting.repaint(made, _ => {}, () => {}).frame
+  pixel = (beneath - frame.from) * (tab.bounding_box(css("#painting")).width / frame.size().x)
+  expect tab.color_at(css("#painting"), pixel.x, pixel.y).r < 235
+}
+
+test "an old link is in the album if a new run has made the same picture, and not otherwise" {
+  set_time_limit(2m)
+  (seed, count, said) = each((9, 21, "In your album"), (9, 22, "Keep"), (512, 22, "In your album"))
+  mine = well_jumped(seed, count)
+  tab = open_album([mine])
+  tab.visit(link_to(Painting { ..mine, village: :town }))
+  expect text_of(tab, "footer button:last-child") == said
 }

@@ -35,18 +35,28 @@ const moods: List<Text> = [
   "Drifting Cloud", "Last Light",
 ]
 
-const names: List<Text> = [
-  "Heron", "Skipping Stone", "Two Sisters", "Cold Moon", "Hermit’s", "Long Rope", "Wild Goose",
-  "Plum Blossom", "Lost Sandal",
-]
+// A seed picks a name by its place in this table.
+table Name       | words: Str       | village: Village {
+  heron          | "Heron"          | :hamlet
+  skipping_stone | "Skipping Stone" | :hamlet
+  two_sisters    | "Two Sisters"    | :town
+  cold_moon      | "Cold Moon"      | :monastery
+  hermits        | "Hermit’s"       | :monastery
+  long_rope      | "Long Rope"      | :town
+  wild_goose     | "Wild Goose"     | :hamlet
+  plum_blossom   | "Plum Blossom"   | :town
+  lost_sandal    | "Lost Sandal"    | :monastery
+}
 
-pub fn Landscape.new(seed: Seed, village: Village = :town) -> Landscape {
+// The name decides the village, unless a finished painting gives the one that it was made with.
+pub fn Landscape.new(seed: Seed, village: Village? = none) -> Landscape {
   var dice = Dice(seed, 0)
   layout = dice.pick(layouts.all)
   is_mirrored = dice.side() < 0.0
   chosen = if is_mirrored { layout.mirrored() } else { layout }
-  title = "{dice.pick(moods)} over {dice.pick(names)} {chosen.name}"
-  var land = Landscape { seed, title, village }
+  (mood, name) = (dice.pick(moods), dice.pick(Name.all))
+  title = "{mood} over {name.words} {chosen.name}"
+  var land = Landscape { seed, title, village: village else name.village }
   land.raise_mountains(chosen, edit dice)
   land.plant_pines(chosen, edit dice)
   land.build_village(chosen, edit dice)

@@ -46,3 +46,45 @@ test "a village changes nothing of a landscape but its eight buildings" (
     expect 21 <= beat < 29 or land.motif(beat) == with_town.motif(beat)
   }
 }
+
+fn street_of(land: Landscape) -> List<Building> {
+  List.filled_by(200, beat => land.motif(beat)).filter_map(motif => match motif {
+    :rooftop(building, _) => some(building)
+    else => none
+  })
+}
+
+fn street_called_for(title: Str) -> List<Building> {
+  if ["Heron", "Wild Goose", "Skipping Stone"].any(name => title.contains(name)) {
+    return [:cottage, :cottage, :cottage, :pavilion, :cottage, :cottage, :cottage, :cottage]
+  }
+
+  if ["Hermit’s", "Cold Moon", "Lost Sandal"].any(name => title.contains(name)) {
+    return [:hall, :pavilion, :pagoda, :hall, :hall, :pavilion, :pagoda, :pavilion]
+  }
+
+  expect ["Two Sisters", "Long Rope", "Plum Blossom"].any(name => title.contains(name))
+  [:pagoda, :cottage, :hall, :cottage, :cottage, :hall, :cottage, :pavilion]
+}
+
+test "every landscape has the village that its title calls for, and then three boats" {
+  set_time_limit(5m)
+  for seed in 1..=last_seed {
+    land = Landscape(seed)
+    expect street_of(land) == street_called_for(land.title) + [:boat, :boat, :boat]
+    expect land.motif(21) is :rooftop(_, _) and land.motif(31) is :rooftop(_, _)
+  }
+}
+
+test "each name's first building" {
+  (seed, name, first): (Seed, Str, Building) = each(
+    (10, "Heron", :cottage),
+    (6, "Skipping Stone", :cottage),
+    (3, "Hermit’s", :hall),
+    (1, "Cold Moon", :hall),
+    (21, "Two Sisters", :pagoda),
+    (5, "Plum Blossom", :pagoda),
+  )
+
+  expect Landscape(seed).title.contains(name) and street_of(Landscape(seed))[0] == first
+}
