@@ -74,7 +74,8 @@ pub fn copy_link(tab: BrowserTab) -> Text {
   "/#{link.cut_text("/#").1 else panic("the link has no fragment")}"
 }
 
-// Chromium makes a PNG in real time, while the page's clock races ahead.
+// Chromium makes a PNG in real time, while the page's clock races ahead. So the five seconds that
+// it may take are checked in test/album/save.test.js.
 pub const time_to_save = 1m
 
 pub fn save_picture(tab: BrowserTab) -> List<u8> {

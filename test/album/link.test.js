@@ -1,4 +1,3 @@
-const button = (label) => [...document.querySelectorAll("button")].find((it) => it.textContent == label);
 const isHung = (count) =>
   find(".craft")?.textContent.startsWith(`${count.toLocaleString("en")} strokes`) && !find(".mount").hidden;
 

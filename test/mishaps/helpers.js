@@ -1,4 +1,5 @@
 const find = (selector) => document.querySelector(selector);
+const button = (label) => [...document.querySelectorAll("button")].find((it) => it.textContent == label);
 const nextFrame = () => new Promise(requestAnimationFrame);
 
 function expect(isSo, complaint) {
