@@ -15,11 +15,18 @@ pub data Painting { seed: Seed, village: Village, strokes: List<Stroke> }
 fn has_rooftops(strokes: [Stroke]) -> Bool { strokes.size > Subject.rooftop.first_beat }
 
 pub fn Painting.new(land: Landscape, strokes: [Stroke]) -> Painting {
+  claim result.seed == land.seed and result.strokes == strokes
+  claim result.village == (if strokes.size >= 22 { land.village } else { :town })
+
   village = if has_rooftops(strokes) { land.village } else { :town }
   Painting { seed: land.seed, village, strokes }
 }
 
-pub fn Painting.landscape(self) -> Landscape { Landscape(@seed, village: @village) }
+pub fn Painting.landscape(self) -> Landscape {
+  claim result.seed == @seed and result.village == @village
+
+  Landscape(@seed, village: @village)
+}
 
 // A code holds one 32-bit word for the landscape, and then two for each stroke. The first word's
 // top byte is the village, and the rest is the seed.
@@ -43,6 +50,13 @@ pub proof fn damage_is_refused(made: Painting, size: Size, changed: [u8], at: Si
   code = made.code()
   if size < code.size { checksum.cut_short_is_refused(code, size) }
   if checksum.differ_only_at(code, changed, at) { checksum.changed_is_refused(code, changed, at) }
+}
+
+// Before there were three villages, a code's first word was just its seed.
+pub proof fn old_code_keeps_its_town(words: [u8], seed: Seed, strokes: List<Stroke>) {
+  require words.size == 4 + strokes.size * 8 and big_endian(words[..4]) == seed
+  require every beat, stroke in strokes { stroke_in(words, beat) == stroke }
+  claim Painting.from_code(checksum.wrap(words)) == Painting { seed, village: :town, strokes }
 }
 
 fn Painting.packed(self) -> List<u8> {
