@@ -1,11 +1,12 @@
 // Which buildings a painting shows, as it's read back from the page.
-import test_tabs { BrowserTab, css, open_tab, wait }
+import test_tabs { BrowserTab, becomes_true, css, open_tab, wait }
 import ./album/painting { Painting }
 import ./chance { Dice }
 import ./helpers {
   copy_link, jump_well, link_to, ms_to_cue, open_album, open_game, stage, text_of, well_jumped,
 }
 import ./ink/brush { Brush }
+import ./ink/miniature { Miniature }
 import ./ink/repainting
 import ./ink/rooftop
 import ./ink/strokes
@@ -189,4 +190,24 @@ test "an old link is in the album if a new run has made the same picture, and no
   tab = open_album([mine])
   tab.visit(link_to(Painting { ..mine, village: :town }))
   expect text_of(tab, "footer button:last-child") == said
+}
+
+test "the album's wall shows an old town beside the same landscape's new hamlet" {
+  set_time_limit(2m)
+  paintings = [old_painting(), well_jumped(9, 32)]
+  smalls = paintings.map(made => Miniature(made))
+  tab = open_album(paintings)
+  expect becomes_true(2s, () => tab.count(css("li canvas")) == 2)
+
+  // This is the pixel that the town darkens most, and the hamlet doesn't.
+  pixels = List.filled_by(smalls[0].ink.size, pixel => pixel)
+  at = pixels.max_by(it => Int(smalls[0].ink[it]) - smalls[1].ink[it]) else panic("it has pixels")
+  expect Int(smalls[0].ink[at]) - smalls[1].ink[at] > 150
+  for i, small in smalls {
+    canvas = css("li:nth-child({2 - i}) canvas")
+    scale = tab.bounding_box(canvas).width / F64(small.width)
+    place = Point(F64(at % small.width) + 0.5, F64(at / small.width) + 0.5) * scale
+    red = F64(tab.color_at(canvas, place.x, place.y).r)
+    expect red.is_near(248.0 - 228.0 * F64(small.ink[at]) / 255.0, 2.0)
+  }
 }
