@@ -83,8 +83,17 @@ Only tested:
 - The saved picture is the one on the wall. The frame cuts off no ink, and the signature is the fallen jumper's outline.
 - The seal shows where the jumper falls, and ends in the corner with least ink. Nothing else is red in the saved pictures of 1 and 118 strokes.
 - If the browser wipes its canvases, during a run or after it, the same picture is painted again. The test imitates the wipe, on a painting of one mountain.
-- Every building has ground beneath it, however dry its stroke, and no boat does.
+- In all three villages, every building has ground beneath it, however dry its stroke, and no boat does.
 - A mountain and a pine show during the run. Worse timing leaves less ink.
+
+### Every run paints the village that its landscape's name calls for
+
+Proved:
+- A run's painting records the village of the landscape that it's given, once it has a rooftop.
+
+Only tested:
+- Each of the 99,999 landscapes plans the buildings that its title calls for, and then three boats. A village changes nothing of a landscape's title, marks, mountains, pines or birds.
+- The buildings are read back from the pixels of a run in each village, after "Jump this landscape" and "Jump again", and after a late spring that misses its mark.
 
 ### Presses left over from jumping never discard a painting
 
@@ -120,12 +129,15 @@ A link holds the whole painting, in at most 2,000 characters for up to 150 strok
 A link and the album hold a painting as the same code.
 
 Proved:
-- A painting's code reads back as that landscape with those very strokes, however many there are.
+- A painting's code reads back as that landscape and village, with those very strokes, however many there are.
+- A code from before there were three villages reads as the town, whatever its landscape's name.
 - It's refused if it's cut short anywhere, or any one byte is changed. Wider damage is left to its 32-bit checksum, which doesn't stop anyone forging a painting.
 - For up to 150 strokes, it has at most 1,615 characters. That leaves 375 for the page's own address.
 
 Only tested:
 - After a run of 45 strokes, the pictures that are saved from the ending, the album and the link are the same file, and their labels match.
+- One such old painting has the ink that it had. It shows its town from a link, in the album, as a miniature and as it's watched.
+- The five seconds, by the real clock, at an ending and for the largest picture, which takes about a third of a second. Saving during a replay isn't timed. By hand it took one second, and seven with every core overloaded.
 - The damaged link's notice, "Keep", and a copy that the browser refuses.
 - A long link is painted over many frames, and only shown once it's whole. The longest that Chromium takes has about 195,000 strokes. Tried by hand, it took three and a half minutes, and the page answered throughout.
 - A miniature has its painting's frame and seal, and a sample of each stroke's ink. Its hairlines are a little darker.
@@ -146,6 +158,7 @@ Nothing is proved about this. It's tested that the first press paints a full mou
 - A corner is the seal's square and a margin round it. The picture is trimmed to the ink alone, wherever you fell.
 - The album also has "Step in", and "Close", which goes to the title or to the latest run. Going Back from a run pauses it.
 - Only the ending gives your longest run. A painting from the album has its date there.
+- An old painting and a new run with the same landings are two paintings to "Keep" if their buildings differ, and one if they don't.
 - "Newest" goes by the device's clock.
 - An address with a fragment that means nothing counts as a damaged link, unless it names a landscape.
 
@@ -154,7 +167,7 @@ Nothing is proved about this. It's tested that the first press paints a full mou
 | In site/src | |
 |-|-|
 | rules/ | A run, in whole numbers, with its claims |
-| land/ | The landscape that a seed plans |
+| land/ | The landscape that a seed plans, and the three villages |
 | ink/ | The shapes that each stroke leaves, their queue for the paper, the frame, the seal's corner and miniatures |
 | scene/ | The camera, the people, the canvas and the replay |
 | album/ | A painting's code, and the paintings that are stored |
@@ -164,6 +177,6 @@ Nothing is proved about this. It's tested that the first press paints a full mou
 | wall.stet, viewing.stet | The album, and a painting from it or from a link |
 | gallery.stet | How any painting hangs |
 
-test/mishaps.py stalls the built page, presses between its frames and wipes its canvases, which a page test can't do. test/album.sh times a full album and opens huge links. To run one alone, use `stet build && SITE=site/tmp/site test/mishaps.py`.
+test/mishaps.py stalls the built page, presses between its frames and wipes its canvases, which a page test can't do. test/album.sh times a full album and "Save picture", and opens huge links. To run one alone, use `stet build && SITE=site/tmp/site test/mishaps.py`.
 
 It uses Stet's look, icons, toasts, widgets/dialog and extra/zoomable. A pause isn't a dialog, since the press that ends it has to reach the game. It leaves out widgets/shortcuts, which doesn't hear a key being let go, and widgets/tabs, since the album's two orders are one list and not two panels. The one button with only an icon is a loudspeaker, so it does without widgets/tooltips.
