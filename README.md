@@ -36,14 +36,18 @@ Every landscape once had the town. A painting from then keeps it, in the album a
 
 ## The rules that it keeps
 
-The proofs cover a run, its pauses, the queue of ink on its way to the paper, a painting's code, and the album's order. They count in ticks, and are about calls that don't panic. They stop at the browser: the keys and the pointer, the conversion of time into ticks, the camera and every pixel are only tested. No rule rests on the code's checking its own answer.
+The proofs are about the game's own record of a run or a painting, and don't rule out a crash. What joins that record to the browser is only tested: the keys and the pointer, the clock, the camera, and everything that's drawn. No rule rests on the code's checking its own answer.
+
+Below, the **cue** is the moment when the ring round your feet turns red, and a **stall** is a time when the browser draws no frames.
 
 ### Every mark can be reached in time
 
 Proved:
 - A new mark only appears at a landing, and holds still until the next.
-- From the ground, anywhere, at any speed and however near the rope is, you can clear that rope and paint on the mark. If you're standing, one tap does it: on the cue, or at once if the cue has gone. If a press on the way down has you springing again already, holding on until the rope has passed does it. A tap from there can trip.
-- The ropes don't wait for that jump, and it's no faster than any other. They never slow down.
+- From the ground, anywhere, at any speed and however near the rope is, you can clear that rope and paint on the mark, if you aim at it throughout the jump.
+  - If you're standing, tap on the cue, or at once if the cue has gone.
+  - If you pressed on the way down and are springing again, hold on until the rope has passed. A tap from there can trip you.
+- That jump is no faster than any other. The ropes don't wait for it, and never slow down.
 
 Only tested:
 - The marks follow the landscape's plan, and pointing at one aims at it. After Space, moving the mouse doesn't take the aim.
@@ -56,10 +60,11 @@ Only tested:
 If you're standing at the cue, and a stall would have you caught before any frame has shown the ring red, the game pauses at that cue. A press made in time during the stall still counts, and then nothing pauses. A tap that comes down on the rope trips, since the rope is seen to catch.
 
 Proved:
-- A run only ends with the middle of a rope at the jumper's feet, and those no higher than an ankle. If a rope comes down and the run goes on, it was beneath them.
-- Nobody is caught on the way up, however late they sprang. From the cue on, a standing jumper's press is always a spring, unless a stall has paused the game and no frame has come since.
-- Once a frame or a press has found you standing before the cue, the rope doesn't reach you until you've sprung, or a frame has had you standing on the cue or after it.
-- A stall only ever pauses at a standing jumper's cue.
+- You only trip when the middle of a rope is at your feet, and they're no more than ankle high. If a rope comes down and the run goes on, it passed beneath you.
+- You're never caught on the way up, however late you sprang.
+- If you're standing, a press from the cue on is always a spring, unless a stall has paused the game and the pause has yet to be shown.
+- If you're standing before the cue and stay there, the rope can't catch you until there has been a frame for the red ring. That's only tested if you landed during the same stall.
+- A stall only ever pauses the game at the cue, with you standing.
 - Neither the ropes nor the jumper move during a pause.
 
 Only tested:
@@ -75,11 +80,11 @@ The seal appears where you fall. By the time the painting hangs, it has moved to
 Proved:
 - Once you've landed or fallen, there's one stroke for each rope that you cleared. A stroke is only added where you come down, and is never changed or lost.
 - A stroke records how far up you were as its rope passed. A tap on the cue counts as full, and a rope that's barely cleared as dry.
-- A stroke counts as on the mark if it's inside the ring, and not otherwise.
-- The ink of each stroke that the sheet is given is handed on for drawing once, in order and with none added, and none is left when the painting is finished.
+- A stroke counts as on the mark if you land inside the dashed ring, and not otherwise.
+- In a run, each stroke that's sent to the paper has all its ink laid once, in order, with none added. A painting from the album or a link is painted afresh, and that's only tested.
 
 Only tested:
-- The page gives the sheet the run's strokes, and their ink reaches the canvas. Sampled pixels match a model in two short runs, and in the saved picture of a run of 118 strokes, each of which is looked for. The model takes a stroke's shapes from the game's own code.
+- The page sends the run's strokes to the paper, and their ink reaches the canvas. Sampled pixels match a model in two short runs, and in the saved picture of a run of 118 strokes, each of which is looked for. The model takes a stroke's shapes from the game's own code.
 - The saved picture is the one on the wall. The frame cuts off no ink, and the signature is the fallen jumper's outline.
 - The seal shows where the jumper falls, and ends in the corner with least ink. Nothing else is red in the saved pictures of 1 and 118 strokes.
 - If the browser wipes its canvases, during a run or after it, the same picture is painted again. The test imitates the wipe, on a painting of one mountain.
@@ -89,7 +94,7 @@ Only tested:
 ### Every run paints the village that its landscape's name calls for
 
 Proved:
-- A run's painting records the village of the landscape that it's given, once it has a rooftop.
+- A painting with a rooftop records which village its landscape had. That it's the right village for the name, and that its buildings are the ones painted, is only tested.
 
 Only tested:
 - Each of the 99,999 landscapes plans the buildings that its title calls for, and then three boats. A village changes nothing of a landscape's title, marks, mountains, pines or birds.
@@ -108,10 +113,12 @@ Every run is kept in this browser from the moment that the rope catches, and the
 The album is newest first, or by choice longest first, with ties newest first. With 300 paintings of 100 strokes, its first screenful shows within two seconds.
 
 Proved:
-- Only "Remove" can take a stored painting, and one removal touches one painting's key. Keeping only ever asks to fill a key that's empty.
-- Either order has each painting that was read, once, in the right place. Reading and drawing them is only tested.
+- Only the "Remove" button's action asks for a removal, and a removal touches just one painting.
+- Adding a painting to the album only ever asks to fill an empty place.
+- Either order has each painting that was read, once, in the right place. Reading them is only tested.
 
 Only tested:
+- Nothing else takes a painting. The page also stores spare copies, your longest run and the sound setting, and no proof says that storing those leaves the paintings alone.
 - "Remove" waits for a yes, and takes the painting that's shown.
 - Which runs are kept and when, a full browser, two tabs, and paintings that can't be read.
 - A browser that's killed can lose its latest writes, so each painting has a spare copy, which puts it back. Clearing the site's data does erase the album.
@@ -126,17 +133,17 @@ A link holds the whole painting, in at most 2,000 characters for up to 150 strok
 
 "Save picture" gives its file within five seconds.
 
-A link and the album hold a painting as the same code.
+A link and the album hold a painting as the same line of text, which is called its code.
 
 Proved:
-- A painting's code reads back as that landscape and village, with those very strokes, however many there are.
+- A code reads back as the same landscape's number, the same village and the very same strokes, however many there are. That those paint the same picture again is only tested.
 - A code from before there were three villages reads as the town, whatever its landscape's name.
-- It's refused if it's cut short anywhere, or any one byte is changed. Wider damage is left to its 32-bit checksum, which doesn't stop anyone forging a painting.
-- For up to 150 strokes, it has at most 1,615 characters. That leaves 375 for the page's own address.
+- A code is refused if it's cut short anywhere, or any one byte is changed. Wider damage is left to its 32-bit checksum, which doesn't stop anyone forging a painting.
+- For up to 150 strokes, a code has at most 1,615 characters. That leaves 375 for the page's own address.
 
 Only tested:
 - After a run of 45 strokes, the pictures that are saved from the ending, the album and the link are the same file, and their labels match.
-- One such old painting has the ink that it had. It shows its town from a link, in the album, as a miniature and as it's watched.
+- One painting from before the three villages has the ink that it had. It shows its town from a link, in the album, as a miniature and as it's watched.
 - The five seconds, by the real clock, at an ending and for the largest picture, which takes about a third of a second. Saving during a replay isn't timed. By hand it took one second, and seven with every core overloaded.
 - The damaged link's notice, "Keep", and a copy that the browser refuses.
 - A long link is painted over many frames, and only shown once it's whole. The longest that Chromium takes has about 195,000 strokes. Tried by hand, it took three and a half minutes, and the page answered throughout.
