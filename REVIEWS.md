@@ -38,3 +38,43 @@ Each was seen, and each may be what you want.
 - **A press just before landing can trip you,** as README.md says. After a long float, a short press that spanned the landing sprang again, and came down in time to be caught. Holding on cleared the rope.
 - **A removed painting comes back** if the browser is killed a second after "Remove", though the question said "gone from your album for good".
 - **A tab that still has the page from before the villages** calls a good link to a monastery damaged.
+
+## 2027-01-08, of a9967c0
+
+A second look at the same program, for what the review above didn't try. I read the code, and tried the built page in headless Chromium, with real input and with a stepped clock. The program wasn't changed, so the three bugs above still stand.
+
+These were right:
+- Six runs of 60 to 200 strokes, by finger or mouse, in windows from 568 by 320 to 2560 by 1080. Three presses in ten went astray. The other 352 were on the mark as it was drawn at the cue, and each was "Full and true".
+- A monastery's link, cut short at each of its 260 characters, and with each one changed. All were called damaged.
+- A browser that blocks storage, a site on plain HTTP, a pen, dark mode, forced colors and reduced motion.
+- Coming Back to a cached page after a longer run elsewhere, "Remove" while another tab loads, and letting go over the sound button.
+- Miniatures of 96 paintings made in the field's four corners, and of a kept link of 30,000 strokes, also with the server gone.
+- In eighteen sizes of window, the question's "Remove" never lies where a double tap on the first "Remove" would hit it.
+
+### Bugs, worst first
+
+**1. Once the album has been closed, Back doesn't pause a run, and the address names the wrong landscape.**
+- Input: open `/?landscape=7`, step in, tap Space once, and wait for the ending. Choose "Album", "Close" and "New landscape". Tap Space, and use the browser's Back.
+- Right answer: a paused run, whose address names its landscape. README.md says that "Going Back from a run pauses it", and that "The address names the landscape, so a friend can try the same one".
+- What it did: the ropes went on, and caught the jumper. The run was on landscape 65829, "Early Spring over Cold Moon Lake", but the address said `?landscape=7`, and still did at the ending. "Album" and "Close" on the title, and then "Step in", did the same, and left an address with no landscape.
+
+**2. While the mouse's right button is down, its left button neither springs nor lets go.**
+- Input: on landscape 7, make one stroke. Hold the right button on the paper, and click the left on the cue.
+- Right answer: a spring and a second stroke, as the same click gives alone. SPEC.md says "press to spring and release to come down", and README.md that a standing jumper's press from the cue on is always a spring.
+- What it did: the jumper stood still and was caught. Likewise, spring with the left button, press the right, and let go of the left. The jumper floated on under "Let go to come down", and the next rope caught them.
+
+**3. The finished painting is a speck on a small upright phone too.** This widens the first bug above, which only covers windows that are wider than they're tall.
+- Input: make 120 strokes on landscape 512, and look at the ending in a touch window of 320 by 454, about what a four-inch phone's browser leaves.
+- Right answer: a painting that can be seen. The album's ticket says that "the buttons mustn't crowd out the painting on a phone".
+- What it did: the painting was 60 by 38 pixels, and 99 by 62 when chosen from the album. At 320 by 568 it was 241 by 152.
+
+### For the owner to decide
+
+Each was seen, and each may be what you want.
+
+- **A tap that keeps the rhythm through a long stall can trip you.** After one stroke, I stalled the page for 600 ms from 400 ms before the cue, and tapped Space when the cue was due. It was caught three times in three, and was "Full and true" with no stall. At 100 strokes, a stall of 200 ms was enough. The ropes only go on for a tenth of a second, so the tap counts as early, though README.md says that "A press made in time during the stall still counts".
+- **A pause can be nearly impossible to come back from.** Pause while standing, a little before the ring turns red. The press that carries on isn't a spring, even if it's held, and the ropes start at once. The rope caught 200 ms later at 60 strokes, and 110 ms later at 120, so only a very quick second press saves the run.
+- **Taps left over from jumping zoom the painting.** At 390 by 664, tapping three or four times a second through the ending left a close-up, with no seal in view. Twice a second didn't.
+- **After "Jump this landscape", the album opens at the old painting.** I chose one near the end of 96, jumped its landscape, and chose "Album" at the ending. The wall was scrolled nearly 6,000 pixels down, far from the new painting.
+- **A painting that can't be read isn't put back from its spare copy.** I cut its stored text short, and the album only counted it. Nothing on the page can remove it or clear that notice.
+- **Saving during a replay can miss the five seconds on a slow processor.** With Chromium slowed sixfold, a painting of 150 strokes took 6.3 seconds during its replay, and 4.0 otherwise. Slowed fourfold, it took 3.6 and 1.7.
