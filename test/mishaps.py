@@ -57,7 +57,7 @@ def failure_of(chromium, script):
     target = call(chromium, "Target.createTarget", url="about:blank")
     tab = call(chromium, "Target.attachToTarget", flatten=True, **target)
     call(chromium, "Page.enable", tab)
-    call(chromium, "Page.navigate", tab, url=f"http://127.0.0.1:{server.server_port}/?landscape=2")
+    call(chromium, "Page.navigate", tab, url=f"http://127.0.0.1:{server.server_port}/?landscape=7")
     receive(chromium, lambda message: message.get("method") == "Page.loadEventFired")
 
     source = f"(async () => {{ {(FOLDER / 'helpers.js').read_text()} {script.read_text()} }})()"

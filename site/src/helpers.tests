@@ -1,10 +1,11 @@
 // What the page tests share.
 import json
-import test_tabs { BrowserTab, becomes_true, css, open_blank_tab, wait }
+import math { tau }
+import test_tabs { BrowserTab, TestColor, becomes_true, css, open_blank_tab, wait }
 import ./album/painting { Painting }
 import ./ink/brush { Dab }
 import ./land/landscape { Landscape, Seed }
-import ./point { Point }
+import ./point { Point, spread }
 import ./rules/game { Stroke }
 import ./rules/tempo { beat_ms }
 import ./scene/camera
@@ -97,6 +98,21 @@ pub fn jump_well(tab: BrowserTab, jumps: Int, early: Duration = 0ms) {
     until_cue = 1ms * (ms_to_cue(beat + 1) - ms_to_cue(beat))
     wait(if beat + 1 < jumps { until_cue } else { until_cue - early })
   }
+}
+
+// This looks at the ring's front half, on landscape 7 at 1280 by 800, once the camera has settled.
+pub fn shows_red_ring(tab: BrowserTab, strokes: Int) -> Bool {
+  var model = Session(7)
+  while model.run.strokes.size < strokes {
+    model.demonstrate()
+    model.advance(10.0)
+  }
+
+  eye = camera.following(model, Point(1280.0, 800.0))
+  spread(8).all(share => {
+    pixel = eye.project(Point.from_spot(model.run.spot) + Point.at_angle(share * tau / 2.0) * 30.0)
+    tab.color_at(stage(), pixel.x, pixel.y) == TestColor { r: 199, g: 56, b: 42, a: 255 }
+  })
 }
 
 // How many times a shape's edge goes round a place.

@@ -1,11 +1,7 @@
 // A page that draws a frame 3 ms before a cue, and the next one 100 ms later. Every `wait` ends
 // with a frame, so presses in such a gap are left to session.tests and test/mishaps/.
-import math { tau }
-import test_tabs { BrowserTab, TestColor, wait }
-import ./helpers { jump_well, open_game, stage, text_of }
-import ./point { Point, spread }
-import ./scene/camera
-import ./session { Session }
+import test_tabs { BrowserTab, wait }
+import ./helpers { jump_well, open_game, shows_red_ring, text_of }
 
 with test_tabs
 
@@ -19,21 +15,6 @@ fn stall_before_cue(strokes: Int) -> BrowserTab {
   wait(100ms)
   tab.set_frame_rate(10)
   tab
-}
-
-// This looks at the ring's front half, once the camera has settled.
-fn shows_red_ring(tab: BrowserTab, strokes: Int) -> Bool {
-  var model = Session(7)
-  while model.run.strokes.size < strokes {
-    model.demonstrate()
-    model.advance(10.0)
-  }
-
-  eye = camera.following(model, Point(1280.0, 800.0))
-  spread(8).all(share => {
-    pixel = eye.project(Point.from_spot(model.run.spot) + Point.at_angle(share * tau / 2.0) * 30.0)
-    tab.color_at(stage(), pixel.x, pixel.y) == TestColor { r: 199, g: 56, b: 42, a: 255 }
-  })
 }
 
 test "a stall that would hide the whole cue pauses there, and a tap is then the spring" {
