@@ -98,6 +98,11 @@ pub fn Session.press(edit self) {
     old @red_ring == :overdue or (@run.jumper.motion == :springing and @status == :jumping)
   }
 
+  // Before the cue, the press that ends a pause leaves them standing.
+  claim if old @status == :paused and old @run.jumper.motion == :standing {
+    @run.phase >= tempo.cue or (@run.jumper.motion == :standing and @status == :jumping)
+  }
+
   claim if is_owed_ring(old self) { is_owed_ring(self) or @run.jumper.motion == :springing }
 
   // A press that's too late for the rope mustn't end a stall's pause before that has been seen.

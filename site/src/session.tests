@@ -208,3 +208,62 @@ test "in a stall, someone who lands before the cue gets the pause, and after it 
   session.advance(100.0)
   expect session.status == status
 }
+
+type FrameTime = Int where 2 <= it <= 100
+type Move = press | release | tap | pause | frame(ms: FrameTime)
+
+// A run, and what its player has been promised: whether the ropes are to wait for their spring.
+data Watched { session: Session, is_owed_wait: Bool = false }
+
+fn Watched.is_standing(self) -> Bool { @session.run.jumper.motion == :standing }
+
+fn Watched.should_wait(self) -> Bool {
+  @is_owed_wait and @is_standing() and @session.run.phase == tempo.cue
+}
+
+fn Watched.press(edit self) {
+  (was_standing, was_paused) = (@is_standing(), @session.status == :paused)
+  @session.press()
+  if not was_standing { return }
+  expect @is_standing() == (was_paused and @session.run.phase < tempo.cue)
+  if not @is_standing() { @is_owed_wait = false }
+}
+
+// This goes less than a tick at a time, so that it sees every cue and every rebound.
+fn Watched.pass(edit self, ms: Int) {
+  for _ in 0..ms * 4 {
+    (before, should_wait) = (ticks_played(@session), @should_wait())
+    was_airborne = @session.run.jumper.is_airborne()
+    @session.advance(0.25, is_drawn: false)
+    if should_wait { expect ticks_played(@session) == before }
+    if was_airborne and @session.run.jumper.motion == :springing { @is_owed_wait = false }
+  }
+}
+
+fn Watched.frame(edit self, ms: Int) {
+  before = ticks_played(@session)
+  @pass(ms)
+  @session.advance(0.0)
+  if @session.status == :jumping and not @should_wait() { expect ticks_played(@session) > before }
+}
+
+fn Watched.make(edit self, move: Move) {
+  if move is :press | :tap { @press() }
+  if move is :release | :tap { @session.release() }
+  if move is :frame(ms) { @frame(ms) }
+  if move is :pause {
+    @session.pause()
+    @is_owed_wait = true
+  }
+}
+
+test "the ropes wait at a standing jumper's cue just if there's been a pause since they sprang" (
+  moves: List<Move>,
+) {
+  for (made, early) in [(1, 109.0), (30, 200.0), (60, 0.0), (120, 36.0)] {
+    var watched = Watched { session: before_cue(made, early) }
+    for move in moves + List.filled(40, Move.frame(50)) {
+      if watched.session.status != :tripped { watched.make(move) }
+    }
+  }
+}
