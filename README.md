@@ -15,6 +15,7 @@ It's written in Stet, whose pages are experimental. It has only been tried in Ch
 - **Let go** to come down. While you hold on you sink slowly, and a late spring can float over two ropes for two dry strokes.
 - **Space** springs too, and aims for you. The aim then stays on the mark until the mouse's button or a finger is next pressed on the paper. The keyboard doesn't steer.
 - **Escape** pauses, and so does leaving the window. A jump that's paused in the air keeps its aim until it lands, whatever ends the pause, even Space, and wherever a pointer goes.
+- **Press again** to carry on. If you're standing, that press only springs if the ring is red. Otherwise the ropes go on to the next cue at which you're standing, and wait there for your spring, unless you've sprung by then.
 
 Full strokes on the mark make a streak, which earns a star, a crane, a stag leap, the splits and a somersault. The finished painting can be zoomed, and saved as a PNG. The address names the landscape, so a friend can try the same one.
 
@@ -72,6 +73,16 @@ Only tested:
 - No words or buttons cover the feet that are caught, in windows from 320 by 300 up, and the view rises from there without a leap.
 - A standing jumper's ring is red in each frame from the cue on. You get the pause too if you land by the cue, in the same stall. A stall doesn't pause if the ring is shown in time, if you press in time, or if you land after the cue.
 - If the page stalls, the ropes go on for a tenth of a second at most, whatever is pressed meanwhile. If the browser can't draw at all, as when its GPU restarts, the game pauses.
+
+### After a pause, the ropes wait for you
+
+Proved:
+- The press that ends a pause never springs a standing jumper before the cue.
+- After any pause, until you next spring, the ropes never go past a cue at which you're standing. Springing straight from a landing, by holding on, counts as your spring.
+
+Only tested:
+- The ropes do go on as far as that cue, with the ring red and the hint "Spring when you're ready." They wait at no other time, once a run has begun.
+- Escape just after the cue pauses with the ring red, even if no frame has shown it yet.
 
 ### The picture has exactly the strokes that you made, and one seal
 
@@ -159,6 +170,8 @@ Nothing is proved about this. It's tested that the first press paints a full mou
 - One stroke is one whole thing: a mountain, a pine, a building, a boat or a flight of birds. Boats count as rooftops.
 - Missing a mark ends a streak, but not the run. The next mark is brought within reach.
 - A hop that clears no rope paints nothing. If you clear one rope and are caught by the next before you land, the first still paints, where you fall.
+- After a pause in the air, the ropes don't wait for someone who lands after the cue, since they weren't standing at it.
+- Ropes that are waiting for your spring can be paused again, and one press is then still the spring.
 - A press during a stall that's too late for the rope doesn't end the pause, which you haven't seen yet.
 - A lull counts even if it's over before the painting hangs. Any of the mouse's buttons puts it off, anywhere on the page.
 - Drips and splashes leave no trace.

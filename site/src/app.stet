@@ -38,7 +38,7 @@ fn key_down(event: KeyEvent) {
       play.notice_press(event.time_stamp)
       play.press(:space, event.time_stamp)
     }
-    "Escape" => play.pause()
+    "Escape" => play.pause_at(event.time_stamp)
     else => {}
   }
 }

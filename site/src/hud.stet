@@ -44,11 +44,13 @@ view Hint() {
   live status = play.current.status
   live is_learning = play.current.run.strokes.size < 4
   live is_airborne = play.current.run.jumper.is_airborne()
+  live is_waiting_at_cue = play.current.is_waiting_at_cue()
 
   <p class="hint">
     match @status {
       :waiting => "Aim at the dashed mark. Press to spring, and let go to come down."
       :paused => "Paused. Press to carry on."
+      :jumping if @is_waiting_at_cue => "Spring when you're ready."
       :jumping if @is_learning and @is_airborne => "Let go to come down."
       :jumping if @is_learning => "Aim at the next mark, and spring as the ring turns red."
       :tripped => "Caught by the rope!"

@@ -154,6 +154,16 @@ pub fn pause() {
   if not @is_demo { @current.pause() }
 }
 
+// The cue may have come since the latest frame. The ropes go on that far, and no further.
+pub fn pause_at(time: F64) {
+  if not @is_demo and @current.is_short_of_cue() {
+    @current.wait_for_spring()
+    play_until(time, is_drawn: false)
+  }
+
+  pause()
+}
+
 // Back may lead to an address that was left during an earlier run.
 task name_landscape {
   run while address.is_at_game and not @is_demo

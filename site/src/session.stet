@@ -14,8 +14,8 @@ pub const longest_step_ms = 100.0
 // An aim this near the mark is drawn to its middle.
 const pull_of_mark = units(mark_radius) * 1.4
 
-// From this phase on, even a tap stays up until the rope has passed.
-const first_phase_to_clear = 600
+// From this phase on, the press that ends a pause in the air takes hold, as any other press does.
+const first_phase_to_hold_on = 600
 
 // After a trip, this long without a press means that the player has stopped jumping.
 const lull_ms = 1500.0
@@ -43,11 +43,14 @@ pub type Session {
   // How much further the game may go before a frame is drawn.
   ms_left_in_step: F64 = longest_step_ms,
   red_ring: RedRing = :not_due,
+  // From a pause until the next spring, the ropes stop at any cue that finds the jumper standing.
+  waits_for_spring: Bool = false,
 }
   // The page ends a run by its status, so nothing but a rope may set that.
   claim (@status == :tripped) == @run.is_over
   claim if @red_ring != :not_due { @run.jumper.motion == :standing and @run.phase >= tempo.cue }
   claim if @red_ring == :overdue { @status == :paused and @run.phase == tempo.cue }
+  claim if @status == :paused { @waits_for_spring }
 
 pub fn Session.new(seed: Seed) -> Session {
   land = Landscape(seed)
@@ -76,10 +79,27 @@ pub fn Session.aim(self) -> Spot {
   if is_near { @run.mark } else { place.nearest_spot() }
 }
 
+pub fn Session.is_short_of_cue(self) -> Bool {
+  @run.jumper.motion == :standing and @run.phase < tempo.cue
+}
+
+pub fn Session.is_waiting_at_cue(self) -> Bool {
+  @waits_for_spring and @run.jumper.motion == :standing and @run.phase == tempo.cue
+}
+
+pub fn Session.wait_for_spring(edit self) { @waits_for_spring = true }
+
 spec fn is_owed_ring(play: Session) -> Bool {
   not play.run.is_over
     and play.run.jumper.motion == :standing
     and (play.run.phase < tempo.cue or play.red_ring != :not_due)
+}
+
+spec fn is_owed_wait(play: Session) -> Bool {
+  play.waits_for_spring
+    and not play.run.is_over
+    and play.run.jumper.motion == :standing
+    and play.run.phase <= tempo.cue
 }
 
 // The button works the jumper's legs, and nothing else.
@@ -87,6 +107,10 @@ spec fn is_only_button_changed(before: Game, after: Game) -> Bool {
   (after.beat, after.phase, after.spot, after.mark, after.jumper.lift, after.is_over)
       == (before.beat, before.phase, before.spot, before.mark, before.jumper.lift, before.is_over)
     and after.strokes == before.strokes
+}
+
+spec fn has_sprung(before: Game, after: Game) -> Bool {
+  before.jumper.motion == :standing and after.jumper.motion == :springing
 }
 
 pub fn Session.press(edit self) {
@@ -105,11 +129,19 @@ pub fn Session.press(edit self) {
 
   claim if is_owed_ring(old self) { is_owed_ring(self) or @run.jumper.motion == :springing }
 
+  // A press ends the ropes' wait just if it's a spring.
+  claim @waits_for_spring == (old @waits_for_spring and not has_sprung(old @run, @run))
+
   // A press that's too late for the rope mustn't end a stall's pause before that has been seen.
   if @status == :tripped or @red_ring == :overdue { return }
 
-  // The press that ends a pause is only a spring if the jumper needs one.
-  if @status != :paused or @run.phase >= first_phase_to_clear { @run.press() }
+  is_standing = @run.jumper.motion == :standing
+  first_phase = if is_standing { tempo.cue } else { first_phase_to_hold_on }
+  if @status != :paused or @run.phase >= first_phase {
+    @run.press()
+    if is_standing { @waits_for_spring = false }
+  }
+
   @status = :jumping
   @red_ring = :not_due
 }
@@ -117,7 +149,7 @@ pub fn Session.press(edit self) {
 // A jumper who is paused while floating goes on floating, on the press that ends the pause.
 pub fn Session.release(edit self) {
   claim is_only_button_changed(old @run, @run)
-  claim is_owed_ring(self) == is_owed_ring(old self)
+  claim is_owed_ring(self) == is_owed_ring(old self) and @waits_for_spring == old @waits_for_spring
 
   if @status == :jumping { @run.release() }
 }
@@ -128,6 +160,7 @@ pub fn Session.pause(edit self) {
 
   if @status != :jumping { return }
   @status = :paused
+  @waits_for_spring = true
   if @run.jumper.motion != :standing { @kept_aim = @aim() }
 }
 
@@ -157,6 +190,9 @@ pub fn Session.advance(edit self, elapsed_ms: F64, is_drawn: Bool = true) {
 
   claim if is_drawn { @red_ring == :not_due }
 
+  // Ropes that are waiting for a spring go no further than the cue, however much time passes.
+  claim if is_owed_wait(old self) { is_owed_wait(self) and @run.beat == old @run.beat }
+
   ms = elapsed_ms.clamp(0.0, @ms_left_in_step)
   @ms_left_in_step = if is_drawn { longest_step_ms } else { @ms_left_in_step - ms }
   if @status == :tripped {
@@ -167,9 +203,16 @@ pub fn Session.advance(edit self, elapsed_ms: F64, is_drawn: Bool = true) {
   if @status == :jumping { @spare_ms += ms }
   while @spare_ms >= @tick_ms() and @status == :jumping {
     invariant if is_owed_ring(old self) { is_owed_ring(self) and @run.beat == old @run.beat }
+    invariant if is_owed_wait(old self) { is_owed_wait(self) and @run.beat == old @run.beat }
 
     @spare_ms -= @tick_ms()
-    if @would_catch_unwarned() { @pause_at_cue() } else { @tick() }
+    if @is_waiting_at_cue() {
+      @spare_ms = 0.0
+    } else if @would_catch_unwarned() {
+      @pause_at_cue()
+    } else {
+      @tick()
+    }
   }
 
   if is_drawn { @red_ring = :not_due }
@@ -182,12 +225,18 @@ fn Session.would_catch_unwarned(self) -> Bool {
 fn Session.tick(edit self) {
   proved require @status == :jumping and not @would_catch_unwarned()
 
+  // This is all that turns a player's ropes, so they never pass a cue that they should wait at.
+  // Only a spring straight from a landing ends their wait here.
+  proved require not @is_waiting_at_cue()
+  claim @waits_for_spring == (old @waits_for_spring and @run.jumper.motion != :springing)
+
   @run.tick(@aim())
   if not @run.jumper.is_airborne() {
     @foothold = @run.spot
     @kept_aim = none
   }
 
+  if @run.jumper.motion == :springing { @waits_for_spring = false }
   if @run.jumper.motion == :standing and @run.phase == tempo.cue { @red_ring = :due }
   if @run.is_over { @status = :tripped }
 }
@@ -198,6 +247,7 @@ fn Session.pause_at_cue(edit self) {
 
   @run.turn_back_to_cue()
   @status = :paused
+  @waits_for_spring = true
   @red_ring = :overdue
   @spare_ms = 0.0
 }

@@ -61,8 +61,8 @@ test "presses during a stall share one step, even at the fastest tempo" {
   }
 }
 
-test "the press that ends a pause only springs if the rope is near" {
-  (paused_at, springs) = each((700, false), (1600, true))
+test "the press that ends a pause only springs if the ring is red" {
+  (paused_at, springs) = each((700, false), (1370, false), (1380, true), (1600, true))
   var session = Session(1)
   tap(edit session)
   pass(edit session, paused_at)
@@ -71,6 +71,19 @@ test "the press that ends a pause only springs if the rope is near" {
   tap(edit session)
   pass(edit session, 200)
   expect session.status == :jumping and session.run.jumper.is_airborne() == springs
+}
+
+// The first jump is held until 1,500 ms, which is after the second cue.
+test "after a pause in the air, the ropes don't wait for someone who lands after the cue" {
+  var session = Session(1)
+  session.press()
+  pass(edit session, 1500)
+  session.pause()
+  tap(edit session)
+  pass(edit session, 100)
+  expect session.run.jumper.motion == :standing and session.run.phase > tempo.cue
+  pass(edit session, 200)
+  expect session.status == :tripped
 }
 
 test "letting go during a pause doesn't drop a floating jumper" {
