@@ -223,10 +223,11 @@ test "in a stall, someone who lands before the cue gets the pause, and after it 
 }
 
 type FrameTime = Int where 2 <= it <= 100
-type Move = press | release | tap | pause | frame(ms: FrameTime)
+type StallTime = Int where 0 <= it <= 150
+type Move = press | release | tap | pause | frame(ms: FrameTime) | stall(ms: StallTime)
 
 // A run, and what its player has been promised: whether the ropes are to wait for their spring.
-data Watched { session: Session, is_owed_wait: Bool = false }
+data Watched { session: Session, is_owed_wait: Bool = false, ms_since_frame: Int = 0 }
 
 fn Watched.is_standing(self) -> Bool { @session.run.jumper.motion == :standing }
 
@@ -235,15 +236,19 @@ fn Watched.should_wait(self) -> Bool {
 }
 
 fn Watched.press(edit self) {
-  (was_standing, was_paused) = (@is_standing(), @session.status == :paused)
+  was_standing = @is_standing()
+  were_ropes_stopped = @session.status == :paused or @ms_since_frame > 100
+  is_pause_unseen = @session.red_ring == :overdue
   @session.press()
   if not was_standing { return }
-  expect @is_standing() == (was_paused and @session.run.phase < tempo.cue)
-  if not @is_standing() { @is_owed_wait = false }
+  expect @is_standing()
+    == (is_pause_unseen or (were_ropes_stopped and @session.run.phase < tempo.cue))
+  @is_owed_wait = @is_standing()
 }
 
 // This goes less than a tick at a time, so that it sees every cue and every rebound.
 fn Watched.pass(edit self, ms: Int) {
+  @ms_since_frame += ms
   for _ in 0..ms * 4 {
     (before, should_wait) = (ticks_played(@session), @should_wait())
     was_airborne = @session.run.jumper.is_airborne()
@@ -254,23 +259,27 @@ fn Watched.pass(edit self, ms: Int) {
 }
 
 fn Watched.frame(edit self, ms: Int) {
-  before = ticks_played(@session)
+  (before, should_turn) = (ticks_played(@session), @ms_since_frame + 2 <= 100)
   @pass(ms)
   @session.advance(0.0)
-  if @session.status == :jumping and not @should_wait() { expect ticks_played(@session) > before }
+  @ms_since_frame = 0
+  if should_turn and @session.status == :jumping and not @should_wait() {
+    expect ticks_played(@session) > before
+  }
 }
 
 fn Watched.make(edit self, move: Move) {
   if move is :press | :tap { @press() }
   if move is :release | :tap { @session.release() }
   if move is :frame(ms) { @frame(ms) }
+  if move is :stall(ms) { @pass(ms) }
   if move is :pause {
     @session.pause()
     @is_owed_wait = true
   }
 }
 
-test "the ropes wait at a standing jumper's cue just if there's been a pause since they sprang" (
+test "stopped ropes take no early spring, and then wait at the cue, as they do at no other time" (
   moves: List<Move>,
 ) {
   for (made, early) in [(1, 109.0), (30, 200.0), (60, 0.0), (120, 36.0)] {
