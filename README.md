@@ -60,11 +60,14 @@ Only tested:
 
 If you're standing at the cue, and a stall would have you caught before any frame has shown the ring red, the game pauses at that cue. A press made in time during the stall still counts, and then nothing pauses. A tap that comes down on the rope trips, since the rope is seen to catch.
 
+The ropes stop a tenth of a second into a stall. If that leaves you standing short of the cue, a press in the rest of the stall isn't a spring. The ropes go on to the cue and wait, as they do after a pause.
+
 Proved:
 - You only trip when the middle of a rope is at your feet, and they're no more than ankle high. If a rope comes down and the run goes on, it passed beneath you.
 - You're never caught on the way up, however late you sprang.
 - If you're standing, a press from the cue on is always a spring, unless a stall has paused the game and the pause has yet to be shown.
 - If you're standing before the cue and stay there, the rope can't catch you until there has been a frame for the red ring. That's only tested if you landed during the same stall.
+- If you're standing before the cue, and the game isn't paused, a press is a spring unless a stall has stopped the ropes. Then they go no further than the cue until you spring. Telling that a press came in such a stall is only tested.
 - A stall only ever pauses the game at the cue, with you standing.
 - Neither the ropes nor the jumper move during a pause.
 
@@ -81,7 +84,7 @@ Proved:
 - After any pause, until you next spring, the ropes never go past a cue at which you're standing. Springing straight from a landing, by holding on, counts as your spring.
 
 Only tested:
-- The ropes do go on as far as that cue, with the ring red and the hint "Spring when you're ready." They wait at no other time, once a run has begun.
+- The ropes do go on as far as that cue, with the ring red and the hint "Spring when you're ready." Once a run has begun, they only wait after a pause, or after a press in a stall.
 - Escape just after the cue pauses with the ring red, even if no frame has shown it yet.
 
 ### The picture has exactly the strokes that you made, and one seal

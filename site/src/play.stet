@@ -61,6 +61,9 @@ var holder: Control? = none
 var played_until = 0.0
 var begun_at = 0.0
 
+// When the latest stall stopped the ropes, and when a frame ended it.
+var stalled = (0.0, 0.0)
+
 pub fn random_seed() -> Seed { 1 + Random.below(last_seed) }
 
 pub fn requested_seed() -> Seed {
@@ -140,7 +143,7 @@ pub fn press(control: Control, time: F64) {
   }
 
   @holder = control
-  @current.press()
+  @current.press(was_stalled: @stalled.0 < time < @stalled.1)
 }
 
 pub fn release(control: Control, time: F64) {
@@ -189,6 +192,7 @@ pub fn animate(canvas: HTMLCanvasElement) {
   loop {
     now = await Window.next_frame()
     ms = min(now - last_frame, longest_step_ms)
+    if now - last_frame > longest_step_ms { @stalled = (last_frame + longest_step_ms, now) }
     last_frame = now
     if drawing.is_lost(pen) or not address.is_at_game {
       pause()

@@ -40,10 +40,11 @@ pub type Session {
   // A jump that's paused keeps this aim until it lands.
   kept_aim: Spot? = none,
   spare_ms: F64 = 0.0,
-  // How much further the game may go before a frame is drawn.
+  // How much further the game may go before a frame is drawn. Below 0, a stall has stopped it.
   ms_left_in_step: F64 = longest_step_ms,
   red_ring: RedRing = :not_due,
-  // From a pause until the next spring, the ropes stop at any cue that finds the jumper standing.
+  // From a pause, or a press that a stall made early, until the next spring, the ropes stop at any
+  // cue that finds the jumper standing.
   waits_for_spring: Bool = false,
 }
   // The page ends a run by its status, so nothing but a rope may set that.
@@ -113,7 +114,9 @@ spec fn has_sprung(before: Game, after: Game) -> Bool {
   before.jumper.motion == :standing and after.jumper.motion == :springing
 }
 
-pub fn Session.press(edit self) {
+// `was_stalled` is for a press that was made while a stall had the ropes stopped, but is only heard
+// after the frame that ended it.
+pub fn Session.press(edit self, was_stalled: Bool = false) {
   claim is_only_button_changed(old @run, @run)
 
   // From the cue until the rope comes, a standing jumper's press is always a spring, even if it
@@ -129,17 +132,27 @@ pub fn Session.press(edit self) {
 
   claim if is_owed_ring(old self) { is_owed_ring(self) or @run.jumper.motion == :springing }
 
-  // A press ends the ropes' wait just if it's a spring.
-  claim @waits_for_spring == (old @waits_for_spring and not has_sprung(old @run, @run))
+  // While the game goes on, it's a spring unless a stall has stopped the ropes short of the cue.
+  claim if old @status == :jumping and old @is_short_of_cue() {
+    has_sprung(old @run, @run) == not (was_stalled or @ms_left_in_step < 0.0)
+  }
+
+  // The ropes wait for someone whom a press leaves short of the cue, and only a spring ends that.
+  claim @waits_for_spring
+    == ((old @waits_for_spring or (@status == :jumping and @is_short_of_cue()))
+      and not has_sprung(old @run, @run))
 
   // A press that's too late for the rope mustn't end a stall's pause before that has been seen.
   if @status == :tripped or @red_ring == :overdue { return }
 
-  is_standing = @run.jumper.motion == :standing
-  first_phase = if is_standing { tempo.cue } else { first_phase_to_hold_on }
-  if @status != :paused or @run.phase >= first_phase {
+  were_ropes_stopped = @status == :paused or was_stalled or @ms_left_in_step < 0.0
+  if were_ropes_stopped and @is_short_of_cue() {
+    @waits_for_spring = true
+  } else if @run.jumper.motion == :standing {
     @run.press()
-    if is_standing { @waits_for_spring = false }
+    @waits_for_spring = false
+  } else if @status != :paused or @run.phase >= first_phase_to_hold_on {
+    @run.press()
   }
 
   @status = :jumping
@@ -193,8 +206,13 @@ pub fn Session.advance(edit self, elapsed_ms: F64, is_drawn: Bool = true) {
   // Ropes that are waiting for a spring go no further than the cue, however much time passes.
   claim if is_owed_wait(old self) { is_owed_wait(self) and @run.beat == old @run.beat }
 
-  ms = elapsed_ms.clamp(0.0, @ms_left_in_step)
-  @ms_left_in_step = if is_drawn { longest_step_ms } else { @ms_left_in_step - ms }
+  ms = max(min(elapsed_ms, @ms_left_in_step), 0.0)
+  @ms_left_in_step = if is_drawn {
+    longest_step_ms
+  } else {
+    @ms_left_in_step - max(elapsed_ms, 0.0)
+  }
+
   if @status == :tripped {
     @ms_since_trip += ms
     @quiet_ms += ms
