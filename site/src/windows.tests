@@ -1,6 +1,9 @@
 // A finished painting in a small window.
 import test_tabs { BoundingBox, BrowserTab, css, open_blank_tab, wait }
-import ./helpers { copy_link, jump_well, open_game, save_picture, text_of }
+import ./album/painting { Painting }
+import ./helpers { copy_link, jump_well, link_to, open_game, save_picture, text_of, well_jumped }
+import ./land/landscape { Landscape, Seed }
+import ./rules/spot { Spot, field_height, field_width }
 
 with test_tabs
 
@@ -76,4 +79,59 @@ test "on a small phone, a long run's painting shows at the ending, in the album 
   expect tab.is_visible("In your album")
   tab.tap("Jump this landscape")
   expect text_of(tab, ".count") == "0 strokes"
+}
+
+fn wordiest_seed() -> Seed {
+  List.filled_by(500, i => i + 1).max_by(seed => Landscape(seed).title.size)
+    else panic("it has 500")
+}
+
+// These are on both sides of each size at which the styles change.
+fn expect_all_in_any_window(tab: BrowserTab) {
+  for width in [320, 360, 412, 460, 461, 530, 600, 601, 740, 1280] {
+    for height in [300, 340, 400, 454, 500, 501, 600, 601, 800] {
+      tab.resize(width, height)
+      expect_all_in_view(tab)
+      expect not tab.overflows_horizontally(css("html, main, section, footer, .label"))
+      for warning in tab.texts(css(".refused")) {
+        expect is_inside(tab.bounding_box(warning), tab.bounding_box(css(".label")))
+      }
+    }
+  }
+}
+
+test "in any window, the squarest or the widest painting has room, beside the longest label" {
+  set_time_limit(5m)
+  var made = well_jumped(wordiest_seed(), 120)
+  is_wide = each(false, true)
+  for beat, edit stroke in made.strokes {
+    stroke.spot = if is_wide {
+      Spot { x: beat % 2 * field_width, y: 0 }
+    } else {
+      Spot { x: 0, y: beat % 2 * field_height }
+    }
+  }
+
+  tab = open_blank_tab()
+  if is_wide { tab.add_touch_screen() }
+  tab.visit(link_to(made))
+  wait(1s)
+  hung = tab.bounding_box(css("#painting"))
+  expect (hung.width / hung.height).is_near(if is_wide { 2.1 } else { 1.0 }, 0.01)
+  tab.click("Keep")
+  expect_all_in_any_window(tab)
+  tab.click("Album")
+  tab.click(css(".framed"))
+  wait(1s)
+  expect_all_in_any_window(tab)
+}
+
+test "in any window, the ending has room for its painting, and for saying that it wasn't kept" {
+  set_time_limit(5m)
+  tab = open_game(landscape: wordiest_seed(), width: 240, height: 160)
+  tab.set_storage_full(true)
+  jump_well(tab, 34)
+  wait(4s)
+  expect text_of(tab, ".refused") == "Couldn't keep this painting"
+  expect_all_in_any_window(tab)
 }
