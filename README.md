@@ -114,6 +114,12 @@ Only tested:
 - Each of the 99,999 landscapes plans the buildings that its title calls for, and then three boats. A village changes nothing of a landscape's title, marks, mountains, pines or birds.
 - The buildings are read back from the pixels of a run in each village, after "Jump this landscape" and "Jump again", and after a late spring that misses its mark.
 
+### The whole painting can be seen, in any window from 320 by 300 up
+
+It's at least 240 pixels wide or 150 high, at the ending, from the album and from a link. The label and the buttons keep clear of it. In a small window they shrink, and the label scrolls, with "Couldn't keep this painting" first if it applies. The zoom buttons lie on the painting in any window, and only show while it's pointed at or has the focus.
+
+Nothing is proved about this. It's tested in ninety sizes of window, with the longest label, and with the squarest and the widest painting. That's in one font, with which every button is in view. With a wider one, the last may have to be scrolled to.
+
 ### Presses left over from jumping never discard a painting
 
 The ending's six buttons appear once the painting is hung and there has been a lull since the trip: 1.5 seconds in which no press began, of Space, the mouse or a finger. Then they stay. A press that began earlier never works them. If the painting couldn't be kept, a deliberate "Jump again", "New landscape" or reload discards it, without asking.

@@ -145,7 +145,7 @@ main {
   position: absolute;
   inset: 0;
   display: grid;
-  grid-template: minmax(0, 1fr) auto / minmax(0, 1fr);
+  grid-template: minmax(152px, 1fr) minmax(0, auto) / minmax(0, 1fr);
   gap: 1.75rem;
   padding: clamp(1.25rem, 4vmin, 2.5rem);
   background: var(--floor);
@@ -202,10 +202,40 @@ main {
   .gallery footer button { padding-inline: 0.4rem; font-size: 0.9rem }
 }
 
-@media (max-height: 500px) and (orientation: landscape) {
+/* Where room may run short, the painting and the buttons keep theirs, and the label scrolls. With a
+   wide font the last buttons can scroll too. The padding is for a focused one's ring. */
+@media (max-width: 460px) and (max-height: 760px),
+  (max-width: 600px) and (max-height: 600px),
+  (max-height: 500px) {
+  .gallery footer {
+    flex-flow: column;
+    justify-content: safe center;
+    align-items: stretch;
+    width: auto;
+    margin: -4px;
+    padding: 4px;
+    overflow-y: auto;
+    scrollbar-width: thin;
+  }
+
+  .gallery footer .row { flex: none }
+  .label { display: grid; min-height: 1.5rem; overflow-y: auto; scrollbar-width: thin }
+}
+
+/* A low, wide window has them beside the painting. */
+@media (min-width: 601px) and (max-height: 500px) {
   .gallery { grid-template: minmax(0, 1fr) / minmax(0, 1fr) 17rem; font-size: 0.9rem }
-  .gallery footer { align-content: center }
   .label h2 { font-size: 1.15rem }
+  .label .refused { order: -1 }
+}
+
+@media (max-width: 600px) and (max-height: 600px) {
+  .gallery { gap: 14px; padding: 12px 12px 8px; font-size: 0.9rem }
+  .gallery footer { gap: 6px; line-height: 1.25 }
+  .gallery footer .row { gap: 5px }
+  .gallery footer button { height: 30px; min-height: 0; padding: 0 0.3rem; font-size: 0.8rem }
+  .label h2 { margin: 0; font-size: 1rem }
+  .label .refused { order: -1 }
 }
 
 /* The album */

@@ -41,6 +41,8 @@ test "in a small window, the ending shows its painting, and each button works" {
     tab.press("space")
     wait(5600ms)
     expect_all_in_view(tab)
+    tab.scroll_by(css(".label"), 0.0, 200.0)
+    expect is_inside(tab.bounding_box(css(".kept")), tab.bounding_box(css(".label")))
     use_shared_buttons(tab)
     tab.click("Album")
     tab.click("Close")
@@ -86,15 +88,15 @@ fn wordiest_seed() -> Seed {
     else panic("it has 500")
 }
 
-// These are on both sides of each size at which the styles change.
+// These include the smallest window that has each of the layouts.
 fn expect_all_in_any_window(tab: BrowserTab) {
   for width in [320, 360, 412, 460, 461, 530, 600, 601, 740, 1280] {
-    for height in [300, 340, 400, 454, 500, 501, 600, 601, 800] {
+    for height in [300, 340, 400, 454, 500, 501, 600, 601, 761] {
       tab.resize(width, height)
       expect_all_in_view(tab)
       expect not tab.overflows_horizontally(css("html, main, section, footer, .label"))
-      for warning in tab.texts(css(".refused")) {
-        expect is_inside(tab.bounding_box(warning), tab.bounding_box(css(".label")))
+      if tab.is_visible(css(".refused")) {
+        expect is_inside(tab.bounding_box(css(".refused")), tab.bounding_box(css(".label")))
       }
     }
   }
