@@ -14,10 +14,10 @@ It's written in Stet, whose pages are experimental. It has only been tried in Ch
 - **Press** to spring as the ring round your feet turns red. The higher you are when the rope passes, the fuller the stroke.
 - **Let go** to come down. While you hold on you sink slowly, and a late spring can float over two ropes for two dry strokes.
 - **Space** springs too, and aims for you. The aim then stays on the mark until the mouse's button or a finger is next pressed on the paper. The keyboard doesn't steer.
-- **Escape** pauses, and so does leaving the window. A jump that's paused in the air keeps its aim until it lands, whatever ends the pause, even Space, and wherever a pointer goes.
+- **Escape** pauses, and so does leaving the window, or going Back. A jump that's paused in the air keeps its aim until it lands, whatever ends the pause, even Space, and wherever a pointer goes.
 - **Press again** to carry on. If you're standing, that press only springs if the ring is red. Otherwise the ropes go on to the next cue at which you're standing, and wait there for your spring, unless you've sprung by then.
 
-Full strokes on the mark make a streak, which earns a star, a crane, a stag leap, the splits and a somersault. The finished painting can be zoomed, and saved as a PNG. The address names the landscape, so a friend can try the same one.
+Full strokes on the mark make a streak, which earns a star, a crane, a stag leap, the splits and a somersault. The finished painting can be zoomed, and saved as a PNG. Whenever a run or its ending is on screen, the address names its landscape, so a friend can try the same one.
 
 Every painting hangs in your **Album**, where you can watch it painted again. **Copy link** gives an address that holds the painting itself.
 
@@ -86,6 +86,7 @@ Proved:
 Only tested:
 - The ropes do go on as far as that cue, with the ring red and the hint "Spring when you're ready." Once a run has begun, they only wait after a pause, or after a press in a stall.
 - Escape just after the cue pauses with the ring red, even if no frame has shown it yet.
+- Back or Forward pauses a run, and the address goes on naming its landscape. That's tried on random walks through the screens.
 
 ### The picture has exactly the strokes that you made, and one seal
 
@@ -185,7 +186,7 @@ Nothing is proved about this. It's tested that the first press paints a full mou
 - A lull counts even if it's over before the painting hangs. Any of the mouse's buttons puts it off, anywhere on the page.
 - Drips and splashes leave no trace.
 - A corner is the seal's square and a margin round it. The picture is trimmed to the ink alone, wherever you fell.
-- The album also has "Step in", and "Close", which goes to the title or to the latest run. Going Back from a run pauses it.
+- The album also has "Step in", and "Close", which goes to the title or to the latest run.
 - Only the ending gives your longest run. A painting from the album has its date there.
 - An old painting and a new run with the same landings are two paintings to "Keep" if their buildings differ, and one if they don't.
 - "Newest" goes by the device's clock.

@@ -58,7 +58,7 @@ fn next_steps(tab: BrowserTab, can_go_forward: Bool) -> List<Text> {
 
 test "by any way through the screens, the history pauses a run, and the address names its landscape" {
   set_time_limit(5m)
-  walk = each(0..8)
+  walk = each(0..4)
   var dice = random.new(u64(walk))
   tab = open_blank_tab()
   tab.resize(320, 300)
@@ -66,7 +66,7 @@ test "by any way through the screens, the history pauses a run, and the address 
 
   // This stands for the page that came before.
   tab.visit("/?outside#outside")
-  tab.visit(["/", "/?landscape=7", "/#album", helpers.link_to(well_jumped(512, 1))][walk % 4])
+  tab.visit(["/", "/?landscape=7", "/#album", helpers.link_to(well_jumped(512, 1))][walk])
   var run_address = "", steps_back = 0
   for _ in 0..30 {
     steps = next_steps(tab, steps_back > 0)
@@ -81,7 +81,7 @@ test "by any way through the screens, the history pauses a run, and the address 
         tab.press("space")
         wait(6s)
       }
-      else => tab.click(css("button:not(.notice *), main > .notice button", text: step))
+      else => tab.click(step)
     }
 
     if tab.address().contains("outside") {

@@ -170,13 +170,15 @@ pub fn pause_at(time: F64) {
 // Back may lead to an address that was left during an earlier run.
 task name_landscape {
   run while address.is_at_game and not @is_demo
+  restart on router.url
 
   router.replace("?landscape={@current.land.seed}")
 }
 
+// Back counts as leaving, even if it leads to the same screen or the very same address.
 task pause_when_away {
   loop {
-    await Window.wait_for(["blur", "visibilitychange"])
+    await Window.wait_for(["blur", "visibilitychange", "popstate"])
     pause()
   }
 }
