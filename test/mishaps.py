@@ -45,12 +45,21 @@ def receive(chromium, is_wanted):
         if is_wanted(message := json.loads(text)):
             return message
 
+        # A script's `sendMouse` works the browser's own mouse.
+        if message.get("method") == "Runtime.bindingCalled":
+            params = json.loads(message["params"]["payload"])
+            tab = {"sessionId": message["sessionId"]}
+            send(chromium, {"id": 2, "method": "Input.dispatchMouseEvent", "params": params, **tab})
 
-def call(chromium, method, tab=None, **params):
-    command = {"id": 1, "method": method, "params": params, **(tab or {})}
+
+def send(chromium, command):
     chromium.stdin.write(json.dumps(command).encode() + b"\0")
     chromium.stdin.flush()
-    return receive(chromium, lambda message: "id" in message)["result"]
+
+
+def call(chromium, method, tab=None, **params):
+    send(chromium, {"id": 1, "method": method, "params": params, **(tab or {})})
+    return receive(chromium, lambda message: message.get("id") == 1)["result"]
 
 
 def failure_of(chromium, script):
@@ -59,6 +68,7 @@ def failure_of(chromium, script):
     call(chromium, "Page.enable", tab)
     call(chromium, "Page.navigate", tab, url=f"http://127.0.0.1:{server.server_port}/?landscape=7")
     receive(chromium, lambda message: message.get("method") == "Page.loadEventFired")
+    call(chromium, "Runtime.addBinding", tab, name="sendMouse")
 
     source = f"(async () => {{ {(FOLDER / 'helpers.js').read_text()} {script.read_text()} }})()"
     answer = call(chromium, "Runtime.evaluate", tab, expression=source, awaitPromise=True)
