@@ -13,6 +13,7 @@ It's written in Stet, whose pages are experimental. It has only been tried in Ch
 - **Aim** at the dashed mark with a mouse or a finger. The marks lay out a composed landscape, but you may land anywhere, and can steer in the air. Of several fingers, the one that pressed last steers.
 - **Press** to spring as the ring round your feet turns red. The higher you are when the rope passes, the fuller the stroke.
 - **Let go** to come down. While you hold on you sink slowly, and a late spring can float over two ropes for two dry strokes.
+- **The mouse's left button** springs and lets go, whatever other buttons are down. The others do neither.
 - **Space** springs too, and aims for you. The aim then stays on the mark until the mouse's button or a finger is next pressed on the paper. The keyboard doesn't steer.
 - **Escape** pauses, and so does leaving the window, or going Back. A jump that's paused in the air keeps its aim until it lands, whatever ends the pause, even Space, and wherever a pointer goes.
 - **Press again** to carry on. If you're standing, that press only springs if the ring is red. Otherwise the ropes go on to the next cue at which you're standing, and wait there for your spring, unless you've sprung by then.
@@ -54,6 +55,7 @@ Only tested:
 - The marks follow the landscape's plan, and pointing at one aims at it. After Space, moving the mouse doesn't take the aim.
 - A jump that's paused in the air lands where it would have, and the next is aimed as usual.
 - Each mark is drawn, in the frames of two short runs. A far one can appear beyond the screen's edge, but it's in view by the cue, or at once if the cue has gone, unless you've already jumped away. That's tested on generated play, on three screens.
+- The mouse's left button springs and lets go, with any changes of its right and middle ones, which do neither.
 - The mark is still drawn where it's aimed at after the window is resized or zoomed.
 
 ### You only trip when a rope visibly catches you
@@ -183,7 +185,7 @@ Nothing is proved about this. It's tested that the first press paints a full mou
 - After a pause in the air, the ropes don't wait for someone who lands after the cue, since they weren't standing at it.
 - Ropes that are waiting for your spring can be paused again, and one press is then still the spring.
 - A press during a stall that's too late for the rope doesn't end the pause, which you haven't seen yet.
-- A lull counts even if it's over before the painting hangs. Any of the mouse's buttons puts it off, anywhere on the page.
+- A lull counts even if it's over before the painting hangs. Any of the mouse's buttons puts it off, anywhere on the page, even while another is down.
 - Drips and splashes leave no trace.
 - A corner is the seal's square and a margin round it. The picture is trimmed to the ink alone, wherever you fell.
 - The album also has "Step in", and "Close", which goes to the title or to the latest run.
@@ -203,10 +205,11 @@ Nothing is proved about this. It's tested that the first press paints a full mou
 | album/ | A painting's code, and the paintings that are stored |
 | session.stet, play.stet | The clock and the aim, and the page's state |
 | app.stet, address.stet | Which screen shows |
+| chords.stet | One of the mouse's buttons, while another is down |
 | welcome.stet, hud.stet, finale.stet | The title, the run and its ending |
 | wall.stet, viewing.stet | The album, and a painting from it or from a link |
 | gallery.stet | How any painting hangs |
 
-test/mishaps.py stalls the built page, presses between its frames and wipes its canvases, which a page test can't do. test/album.sh times a full album and "Save picture", and opens huge links. To run one alone, use `stet build && SITE=site/tmp/site test/mishaps.py`.
+test/mishaps.py stalls the built page, presses between its frames and wipes its canvases, which a page test can't do. test/presses.sh taps and pauses in such gaps, and holds several of the mouse's buttons. test/album.sh times a full album and "Save picture", and opens huge links. To run one alone, use `stet build && SITE=site/tmp/site test/mishaps.py`.
 
 It uses Stet's look, icons, toasts, widgets/dialog and extra/zoomable. A pause isn't a dialog, since the press that ends it has to reach the game. It leaves out widgets/shortcuts, which doesn't hear a key being let go, and widgets/tabs, since the album's two orders are one list and not two panels. The one button with only an icon is a loudspeaker, so it does without widgets/tooltips.

@@ -3,6 +3,7 @@ import site
 import widgets/dialog
 import ./address
 import ./album/shelf
+import ./chords
 import ./finale { Finale }
 import ./hud { Hud }
 import ./play
@@ -49,12 +50,32 @@ fn pointer_down(event: PointerEvent) {
   play.point(event)
 }
 
+fn pointer_move(event: PointerEvent) {
+  if browser.event_of(event.handle)?.as<MouseEvent>() is some(move) {
+    match chords.change_in(move) {
+      :pressed => pointer_down(event)
+      :released if event.button == 0 => play.release(:pointer(event.id), event.time_stamp)
+      else => {}
+    }
+  }
+
+  play.point(event)
+}
+
+// With an `on.pointermove`, the element would capture the pointer from everything in it.
+fn notice_chords(element: HTMLElement) {
+  element.on_pointermove(move => {
+    if chords.change_in(move) == :pressed { play.notice_press(move.time_stamp) }
+  })
+}
+
 view Page() {
   <main
     class="light"
     on.keydown={key_down(event)}
     on.keyup={if event.key == " " { play.release(:space, event.time_stamp) }}
     on.pointerdown={play.notice_press(event.time_stamp)}
+    on.mount={notice_chords(element)}
   >
     <canvas
       class="stage"
@@ -63,7 +84,7 @@ view Page() {
       aria-label="A jumper between two ropes"
       on.mount={await play.animate(element)}
       on.pointerdown={pointer_down(event)}
-      on.pointermove={play.point(event)}
+      on.pointermove={pointer_move(event)}
       on.pointerup={play.release(:pointer(event.id), event.time_stamp)}
       on.pointercancel={play.pause()}
       on.contextmenu={event.prevent_default()}

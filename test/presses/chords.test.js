@@ -19,8 +19,9 @@ for (const before of states) {
     await playUntil(cueAt + 100);
     await holdOthers(during);
 
-    // A tap would have landed by now.
+    // A tap would have landed by now. The view has drifted since the spring, so this aims again.
     await playUntil(cueAt + 0.5 * beatMs(beat));
+    await moveMouse(await findMark());
     expect(count() == beat, `going from [${before}] to [${during}] let go`);
     await setButton("left", false);
     await playUntilBeforeCue(beat + 1, 0.25 * beatMs(beat));
