@@ -170,6 +170,7 @@ pub fn Session.release(edit self) {
 pub fn Session.pause(edit self) {
   claim @status != :jumping and identical(@run, old @run)
   claim is_owed_ring(self) == is_owed_ring(old self)
+  claim @waits_for_spring == (old @waits_for_spring or old @status == :jumping)
 
   if @status != :jumping { return }
   @status = :paused
@@ -205,6 +206,9 @@ pub fn Session.advance(edit self, elapsed_ms: F64, is_drawn: Bool = true) {
 
   // Ropes that are waiting for a spring go no further than the cue, however much time passes.
   claim if is_owed_wait(old self) { is_owed_wait(self) and @run.beat == old @run.beat }
+
+  // Their wait lasts through a jump that was paused, unless the jumper is holding on to rebound.
+  claim if old @waits_for_spring and not old @run.jumper.is_held { @waits_for_spring }
 
   ms = max(min(elapsed_ms, @ms_left_in_step), 0.0)
   @ms_left_in_step = if is_drawn {
