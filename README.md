@@ -16,7 +16,7 @@ It's written in Stet, whose pages are experimental. It has only been tried in Ch
 - **The mouse's left button** springs and lets go, whatever other buttons are down. The others do neither.
 - **Space** springs too, and aims for you. The aim then stays on the mark until the mouse's button or a finger is next pressed on the paper. The keyboard doesn't steer.
 - **Escape** pauses, and so does leaving the window, or going Back. A jump that's paused in the air keeps its aim until it lands, whatever ends the pause, even Space, and wherever a pointer goes.
-- **Press again** to carry on. If you're standing, that press only springs if the ring is red. Otherwise the ropes go on to the next cue at which you're standing, and wait there for your spring, unless you've sprung by then.
+- **Press again** to carry on. That press only springs you if you're standing and the ring is red. Otherwise the ropes go on to the next cue at which you're standing, and wait there for your spring, unless you've sprung by then.
 
 Full strokes on the mark make a streak, which earns a star, a crane, a stag leap, the splits and a somersault. The finished painting can be zoomed, and saved as a PNG. Whenever a run or its ending is on screen, the address names its landscape, so a friend can try the same one.
 
@@ -62,7 +62,7 @@ Only tested:
 
 If you're standing at the cue, and a stall would have you caught before any frame has shown the ring red, the game pauses at that cue. A press made in time during the stall still counts, and then nothing pauses. A tap that comes down on the rope trips, since the rope is seen to catch.
 
-The ropes stop a tenth of a second into a stall. If that leaves you standing short of the cue, a press in the rest of the stall isn't a spring. The ropes go on to the cue and wait, as they do after a pause.
+The ropes stop a tenth of a second into a stall. If that leaves you standing short of the cue, a press in the rest of the stall isn't a spring. After such a press, the ropes go on to the cue and wait, as they do after a pause.
 
 Proved:
 - You only trip when the middle of a rope is at your feet, and they're no more than ankle high. If a rope comes down and the run goes on, it passed beneath you.
@@ -87,7 +87,7 @@ Proved:
 
 Only tested:
 - The ropes do go on as far as that cue, with the ring red and the hint "Spring when you're ready." Once a run has begun, they only wait after a pause, or after a press in a stall.
-- Escape just after the cue pauses with the ring red, even if no frame has shown it yet.
+- If you're standing, Escape just after the cue pauses with the ring red, even if no frame has shown it yet.
 - Back or Forward pauses a run, and the address goes on naming its landscape. That's tried on random walks through the screens.
 
 ### The picture has exactly the strokes that you made, and one seal
