@@ -30,7 +30,10 @@ async function paint(moment, mishap) {
   press(" ");
   await until(() => find(moment));
   await mishap();
-  if (find(".hint")?.textContent.startsWith("Paused")) press(" ");
+
+  // After a pause the ropes wait for a spring, so the second tap is a hop that clears none. These
+  // are dated before any frame, so that a slow one can't make them presses in a stall.
+  if (find(".hint")?.textContent.startsWith("Paused")) for (const time of [0, 0]) tapAt(time);
   await until(() => find(".hung"));
   const canvas = find("#painting");
   return canvas.getContext("2d").getImageData(0, 0, canvas.width, canvas.height).data;
