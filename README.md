@@ -177,6 +177,13 @@ Only tested:
 
 Nothing is proved about this. It's tested that the first press paints a full mountain, however long it's held. Whether it's handsome was judged by eye. The order of the sounds is tested, but nobody has listened to them.
 
+## Limits
+
+- If the browser is killed within seconds of a change, "Your longest run" can come back shorter, and a painting that was just removed can return. A painting that was just kept can at first be missing at its own address, though the album lists it.
+- A run's painting that couldn't be kept gets no second try.
+- "Keep" takes a link of any length, so a few huge ones can fill the browser.
+- A painting that can't be read isn't put back from its spare copy, and can't be removed.
+
 ## Choices that the brief left open
 
 - One stroke is one whole thing: a mountain, a pine, a building, a boat or a flight of birds. Boats count as rooftops.
