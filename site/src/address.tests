@@ -1,7 +1,7 @@
 // Going Back during a run, and what the address names.
 import random
 import test_tabs { BrowserTab, css, open_blank_tab, wait }
-import ./helpers { open_game, text_of, well_jumped }
+import ./helpers { open_game, paint_one_mountain, text_of, well_jumped }
 import ./land/landscape { Landscape, Seed }
 
 with test_tabs
@@ -29,8 +29,7 @@ fn expect_back_to_pause(tab: BrowserTab) {
 test "Back pauses a run that began after the album was closed on an ending" {
   set_time_limit(2m)
   tab = open_game(landscape: 7)
-  tab.press("space")
-  wait(5600ms)
+  paint_one_mountain(tab)
   for target in ["Album", "Close", each("New landscape", "Jump again")] { tab.click(target) }
   expect_back_to_pause(tab)
 }

@@ -1,7 +1,7 @@
 // In these tests the first rope passes at 378 ms, a tap lands at 604 ms, the next cue is at 1,371
 // ms and the second rope passes at 1,738 ms.
 import test_tabs { BrowserTab, TestColor, wait }
-import ./helpers { first_mark, open_game, stage, text_of }
+import ./helpers { first_mark, open_game, open_large, stage, text_of }
 import ./point { Point }
 import ./scene/camera
 import ./session { Session }
@@ -98,8 +98,6 @@ test "a finger steers just if it made the latest press" {
 // In a large window, this is far from landscape 7's first marks.
 const corner = Point(100.0, 700.0)
 
-fn open_large() -> BrowserTab { open_game(landscape: 7, width: 1280, height: 800) }
-
 fn click_at(tab: BrowserTab, place: Point) {
   tab.point_at(stage(), place.x, place.y)
   tab.pointer_down()
@@ -182,11 +180,6 @@ test "an interrupted jump waits, and then carries on" {
   expect text_of(tab, ".count") == "1 stroke"
 }
 
-fn large_mark() -> Point {
-  fresh = Session(7)
-  camera.following(fresh, Point(1280.0, 800.0)).project(Point.from_spot(fresh.run.mark))
-}
-
 test "touching a corner to end a pause doesn't drag the jumper there" {
   set_time_limit(2m)
   tab = open_large()
@@ -202,7 +195,7 @@ test "touching a corner to end a pause doesn't drag the jumper there" {
 test "nor does clicking a corner to end a pause" {
   set_time_limit(2m)
   tab = open_large()
-  click_at(tab, large_mark())
+  click_at(tab, first_mark(landscape: 7, screen: helpers.large_window))
   wait(100ms)
   tab.press("escape")
   click_at(tab, corner)

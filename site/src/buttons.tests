@@ -1,7 +1,7 @@
 // When the ending's buttons appear, and which presses work them. After one tap, the trip comes at
 // 1,738 ms, and the painting hangs at 5,338 ms.
 import test_tabs { BrowserTab, becomes_true, css, wait }
-import ./helpers { open_game, text_of }
+import ./helpers { open_game, open_large, paint_one_mountain, text_of }
 import ./point { Point }
 
 with test_tabs
@@ -13,7 +13,7 @@ fn buttons(tab: BrowserTab) -> Text { text_of(tab, "footer button") }
 
 test "tapping Space through the ending keeps the painting" {
   set_time_limit(2m)
-  tab = open_game(landscape: 7, width: 1280, height: 800)
+  tab = open_large()
   tab.press("space")
   wait(1500ms)
   for _ in 0..20 {
@@ -59,8 +59,7 @@ fn Control.tap(self, tab: BrowserTab, place: Point) {
 // Plays one run on a phone to find where `target` will be, and another until just after its trip.
 fn trip_before(target: Str) -> (BrowserTab, Point) {
   tab = open_game(landscape: 7, width: 390, height: 800)
-  tab.press("space")
-  wait(5600ms)
+  paint_one_mountain(tab)
   box = tab.bounding_box(target)
   tab.click("Jump again")
   tab.press("space")
@@ -150,7 +149,7 @@ test "Enter works a button, though the last press was one that's left over" {
 
 test "if nothing is pressed, the buttons come with the painting, and work one after another" {
   set_time_limit(2m)
-  tab = open_game(landscape: 7, width: 1280, height: 800)
+  tab = open_large()
   tab.press("space")
   wait(5300ms)
   expect text_of(tab, ".contents") == "" and buttons(tab) == ""

@@ -11,7 +11,7 @@ import ./play
 import ./scene/replay
 import ./tally
 
-fn save_picture(title: Str) {
+fn download_picture(title: Str) {
   name = "{title}.png"
   canvas = document.element("canvas#painting")
   picture = await canvas.blob("image/png") else {
@@ -89,7 +89,7 @@ pub view Gallery(
         first_buttons()
         <button
           disabled={frame is none}
-          on.click={if is_deliberate(event) { await save_picture(@title) }}
+          on.click={if is_deliberate(event) { await download_picture(@title) }}
         >
           "Save picture"
         </button>

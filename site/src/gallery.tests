@@ -1,5 +1,8 @@
-import test_tabs { BrowserTab, TestColor, TestFile, becomes_true, css, wait }
-import ./helpers { bare_paper, first_mark, jump_well, open_game, red_at, stage, text_of }
+import test_tabs { BrowserTab, css, wait }
+import ./helpers {
+  Hung, bare_paper, expect_all_in_view, first_mark, jump_well, open_game, open_large,
+  paint_one_mountain, red_at, save_picture, stage, text_of,
+}
 import ./ink/brush { Dab }
 import ./ink/framing
 import ./ink/sealing
@@ -11,11 +14,6 @@ import ./rules/game { Stroke }
 import ./scene/poses { sprawl, sprawl_angle }
 
 with test_tabs
-
-fn color_on(tab: BrowserTab, frame: Area, place: Point) -> TestColor {
-  pixel = (place - frame.from) * (tab.bounding_box(css("#painting")).width / frame.size().x)
-  tab.color_at(css("#painting"), pixel.x, pixel.y)
-}
 
 // A model of a painting, with the ink of each stroke.
 data Model { inks: List<Ink>, seal: Point, frame: Area }
@@ -41,7 +39,8 @@ fn Model.new(clearances: [Int], seed: Seed = 2) -> Model {
 fn expect_painting(tab: BrowserTab, clearances: [Int]) {
   Model { inks, seal, frame } = Model(clearances)
   dabs = inks.flat_map(ink => ink.dabs)
-  border = color_on(tab, frame, seal + Point(74.0, 0.0))
+  hung = Hung(tab, frame)
+  border = hung.color_on(seal + Point(74.0, 0.0))
   expect border.r > border.g + 80
 
   var inky_places = 0
@@ -56,7 +55,7 @@ fn expect_painting(tab: BrowserTab, clearances: [Int]) {
       continue
     }
 
-    expect F64(color_on(tab, frame, place).r).is_near(red, 14.0)
+    expect F64(hung.color_on(place).r).is_near(red, 14.0)
     if red < 215.0 { inky_places += 1 }
   }
 
@@ -103,36 +102,26 @@ test "presses after a trip change nothing, and don't skip the painting" {
   expect text_of(tab, ".count") == "0 strokes"
 }
 
-fn paint_one_mountain(tab: BrowserTab) {
-  tab.press("space")
-  wait(5600ms)
-}
-
 test "the signature is the outline of the sprawled jumper" {
   set_time_limit(2m)
   tab = open_game()
   paint_one_mountain(tab)
   model = Model([830])
+  hung = Hung(tab, model.frame)
   for limb in [sprawl.arms.0, sprawl.arms.1, sprawl.legs.0, sprawl.legs.1] {
     past_tip = limb.tip + Point.at_angle((limb.tip - limb.joint).angle()) * 7.0
     for (part, is_outline) in [(limb.joint, false), (limb.tip, false), (past_tip, true)] {
-      color = color_on(tab, model.frame, model.seal + (part - poses.pivot).turned(sprawl_angle))
+      color = hung.color_on(model.seal + (part - poses.pivot).turned(sprawl_angle))
       expect (color.r > color.g + 40) == is_outline
     }
   }
-}
-
-fn save(tab: BrowserTab) -> TestFile {
-  tab.click("Save picture")
-  expect becomes_true(helpers.time_to_save, () => tab.downloads().size == 1)
-  tab.downloads()[0]
 }
 
 test "the saved picture is the painting on the wall" {
   set_time_limit(2m)
   tab = open_game()
   paint_one_mountain(tab)
-  saved = Picture.from_png(save(tab).body)
+  saved = Picture.from_png(save_picture(tab).body)
   expect tab.attribute(css("#painting"), "width") == "{saved.width}"
   expect tab.attribute(css("#painting"), "height") == "{saved.height}"
 
@@ -166,9 +155,9 @@ fn is_one_seal(red: Area) -> Bool { (red.size() - Point(187.0, 187.0)).length() 
 
 test "after one jump, the whole seal is on bare paper in a corner, and nothing else is red" {
   set_time_limit(2m)
-  tab = open_game(landscape: 7, width: 1280, height: 800)
+  tab = open_large()
   paint_one_mountain(tab)
-  saved = Picture.from_png(save(tab).body)
+  saved = Picture.from_png(save_picture(tab).body)
   red = bounds_of_red(saved)
   expect is_one_seal(red) and (red.from - Point(50.0, 50.0)).length() < 2.0
 
@@ -180,11 +169,12 @@ test "after one jump, the whole seal is on bare paper in a corner, and nothing e
   }
 
   frame = Model([830], seed: 7).frame
+  hung = Hung(tab, frame)
   var shown = area.nothing
   for down in 6..940 by 40 {
     for across in 6..1400 by 40 {
       offset = Point(F64(across), F64(down))
-      color = color_on(tab, frame, frame.from + offset)
+      color = hung.color_on(frame.from + offset)
       if color.r > color.g + 12 { shown = shown.including(offset) }
     }
   }
@@ -245,7 +235,7 @@ test "every stroke of a run to the fastest tempo is in the saved picture, and no
   expect text_of(tab, ".contents") == "8 mountains, 13 pines, 11 rooftops and 86 flights of birds"
   expect text_of(tab, ".craft") == "118 strokes: 118 full, 118 on the mark"
 
-  (model, saved) = (Model(List.filled(118, 830)), Picture.from_png(save(tab).body))
+  (model, saved) = (Model(List.filled(118, 830)), Picture.from_png(save_picture(tab).body))
   size = model.frame.size()
   expect (Point(F64(saved.width), F64(saved.height)) - size * 1.2).length() < 1.0
   expect is_one_seal(bounds_of_red(saved))
@@ -270,7 +260,8 @@ test "every building has ground beneath it, which a run that ends before the vil
   tab.resize(1280, 800)
   expect text_of(tab, ".contents") == label
 
-  (model, saved) = (Model(List.filled(jumps, 830), seed: 512), Picture.from_png(save(tab).body))
+  (model, saved) =
+    (Model(List.filled(jumps, 830), seed: 512), Picture.from_png(save_picture(tab).body))
   for spot in Landscape(512).route().opening[21..29] {
     beneath = Point.from_spot(spot) + Point(0.0, 10.0)
     model.expect_shown(saved, beneath)
@@ -295,13 +286,10 @@ test "the painting fits a phone, can be saved, and gives way to a new landscape"
   paint_one_mountain(tab)
   for (width, height) in [(360, 640), (740, 360)] {
     tab.resize(width, height)
-    for box in tab.bounding_boxes(css("#painting, .label, footer button")) {
-      expect box.x >= 0.0 and box.x + box.width <= F64(width)
-      expect box.y >= 0.0 and box.y + box.height <= F64(height)
-    }
+    expect_all_in_view(tab, width, height)
   }
 
-  file = save(tab)
+  file = save_picture(tab)
   expect file.name == "Clearing Rain over Wild Goose Lake.png"
   expect file.body[1..4] == "PNG".bytes
 

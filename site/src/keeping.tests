@@ -1,6 +1,6 @@
 // When a run is stored. After one tap, the trip comes at 1,738 ms.
 import test_tabs { becomes_true, wait }
-import ./helpers { open_game, painting_keys, text_of }
+import ./helpers { open_game, paint_one_mountain, painting_keys, text_of }
 
 with test_tabs
 
@@ -24,8 +24,7 @@ test "each run is stored once, and the ending says if the browser refused" {
     (false, "Kept in your album", 2),
   ] {
     tab.set_storage_full(is_full)
-    tab.press("space")
-    wait(5600ms)
+    paint_one_mountain(tab)
     expect text_of(tab, ".kept") == said and painting_keys(tab).size == count
     tab.click("Jump again")
   }

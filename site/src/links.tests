@@ -2,7 +2,8 @@
 import test_tabs { becomes_true, css, open_tab, wait }
 import ./album/painting { Painting }
 import ./helpers {
-  copy_link, link_to, ms_to_cue, open_game, save_picture, stage, text_of, well_jumped,
+  copy_link, link_to, ms_to_cue, open_game, paint_one_mountain, save_picture, stage, text_of,
+  well_jumped,
 }
 import ./land/landscape { Landscape }
 import ./rules/game { Stroke }
@@ -95,8 +96,7 @@ test "a painting that couldn't be kept can still be saved and sent" {
   set_time_limit(2m)
   tab = open_game()
   tab.set_storage_full(true)
-  tab.press("space")
-  wait(5600ms)
+  paint_one_mountain(tab)
   expect tab.is_visible("Couldn't keep this painting")
   expect save_picture(tab) == save_picture(open_tab(copy_link(tab), browser: "friend"))
 }

@@ -1,17 +1,10 @@
 // Coming back from a pause.
 import test_tabs { BrowserTab, wait }
-import ./helpers { jump_well, ms_to_cue, open_game, shows_red_ring, text_of }
+import ./helpers { ms_to_cue, play_until_cue, shows_red_ring, text_of }
 
 with test_tabs
 
 const ready = "Spring when you're ready."
-
-fn play_until_cue(strokes: Int, early: Duration = 0ms) -> BrowserTab {
-  tab = open_game(landscape: 7, width: 240, height: 160)  // A small window is quicker to draw.
-  tab.set_frame_rate(10)
-  jump_well(tab, strokes, early: early)
-  tab
-}
 
 fn shown(tab: BrowserTab) -> Text { text_of(tab, ".count, .verdict, .hint") }
 

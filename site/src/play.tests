@@ -2,7 +2,7 @@
 import math { tau }
 import test_tabs { BrowserTab, TestColor, css, wait }
 import ./area
-import ./helpers { open_game, red_at, text_of }
+import ./helpers { first_mark, open_game, paint_one_mountain, red_at, text_of }
 import ./ink/framing
 import ./ink/strokes
 import ./point { spread, units }
@@ -198,8 +198,7 @@ test "the seal appears where the jumper falls, and has left for its corner befor
 test "the view rises until the painting lies just where it will hang" {
   set_time_limit(3m)
   tab = open_game()
-  tab.press("space")
-  wait(5600ms)
+  paint_one_mountain(tab)
   box = tab.bounding_box(css("#painting"))
   for (x, y, inward) in [(box.x, box.y, 12.0), (box.x + box.width, box.y + box.height, -12.0)] {
     expect tab.color_at(helpers.stage(), x + inward, y + inward).r > 230
@@ -216,9 +215,7 @@ fn shows_mark_after_change(before: (Int, Int, F64), after: (Int, Int, F64)) -> B
     wait(time)
   }
 
-  fresh = Session(2)
-  eye = camera.following(fresh, Point(F64(after.0), F64(after.1)))
-  mark = eye.project(Point.from_spot(fresh.run.mark))
+  mark = first_mark(screen: Point(F64(after.0), F64(after.1)))
   tab.color_at(helpers.stage(), mark.x, mark.y) == red
 }
 

@@ -1,14 +1,12 @@
 // A page that draws a frame 3 ms before a cue, and the next one 100 ms later. Every `wait` ends
 // with a frame, so presses in such a gap are left to session.tests and test/mishaps/.
 import test_tabs { BrowserTab, wait }
-import ./helpers { jump_well, open_game, shows_red_ring, text_of }
+import ./helpers { play_until_cue, shows_red_ring, text_of }
 
 with test_tabs
 
 fn stall_before_cue(strokes: Int) -> BrowserTab {
-  tab = open_game(landscape: 7, width: 240, height: 160)  // A small window is quicker to draw.
-  tab.set_frame_rate(10)
-  jump_well(tab, strokes, early: 3ms)
+  tab = play_until_cue(strokes, early: 3ms)
   tab.resize(1280, 800)
   expect text_of(tab, ".count, .hint") == "{strokes} strokes"
   tab.set_frame_rate(1)  // This keeps the regular frames out of the gap.

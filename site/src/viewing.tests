@@ -1,6 +1,9 @@
 import test_tabs { BrowserTab, becomes_true, css, open_tab, wait }
 import ./album/painting { Painting }
-import ./helpers { jump_well, link_to, open_album, open_game, painting_keys, text_of, well_jumped }
+import ./helpers {
+  expect_all_in_view, jump_well, link_to, open_album, open_game, paint_one_mountain, painting_keys,
+  text_of, well_jumped,
+}
 
 with test_tabs
 
@@ -47,8 +50,7 @@ test "removing asks first, takes only that painting, and leaves the longest run"
   expect painting_keys(tab) == ["painting/1"]
 
   tab.click("Step in")
-  tab.press("space")
-  wait(5600ms)
+  paint_one_mountain(tab)
   expect text_of(tab, ".best") == "Your longest run: 3 strokes"
   tab.visit("/#album/2")
   expect tab.is_visible("This painting isn't in your album") and not tab.is_visible(css("canvas"))
@@ -75,32 +77,22 @@ test "the keyboard alone chooses a painting, and Back finds the album as it was 
   expect 0.0 <= tab.bounding_box(picture(20)).y < 700.0
 }
 
-fn expect_room_for_painting(tab: BrowserTab, width: F64, height: F64) {
-  hung = tab.bounding_box(css("#painting"))
-  expect hung.width > min(width, height) * 0.8
-  for box in tab.bounding_boxes(css(".label, footer button")) {
-    expect box.x >= 0.0
-      and box.x + box.width <= width
-      and box.y >= 0.0
-      and box.y + box.height <= height
-    expect not box.overlaps(hung)
-  }
-}
-
 test "on a phone, the buttons leave the painting its room, and nothing scrolls sideways" {
   set_time_limit(2m)
   (width, height) = each((390, 800), (320, 568), (740, 360))
+  least_width = F64(min(width, height)) * 0.8
   tab = open_game(landscape: 7, width: width, height: height)
-  tab.press("space")
-  wait(5600ms)
-  expect_room_for_painting(tab, F64(width), F64(height))
+  paint_one_mountain(tab)
+  expect_all_in_view(tab, width, height)
+  expect tab.bounding_box(css("#painting")).width > least_width
   for target in ["Album", picture(1)] {
     tab.tap(target)
     wait(200ms)
     expect not tab.overflows_horizontally(css("html, main, section"))
   }
 
-  expect_room_for_painting(tab, F64(width), F64(height))
+  expect_all_in_view(tab, width, height)
+  expect tab.bounding_box(css("#painting")).width > least_width
 }
 
 test "a friend's painting is only kept on request, just once, and isn't my longest run" {
@@ -124,8 +116,7 @@ test "a friend's painting is only kept on request, just once, and isn't my longe
   expect tab.is_visible("In your album") and not tab.is_visible("Keep")
   tab.click("Jump this landscape")
   expect tab.address() == "/?landscape=512" and text_of(tab, ".count") == "0 strokes"
-  tab.press("space")
-  wait(5600ms)
+  paint_one_mountain(tab)
   expect text_of(tab, ".contents, .best") == "1 mountain | Your longest run: 1 stroke"
   tab.reload()
   expect tab.is_visible(css(".welcome"))

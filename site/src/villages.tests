@@ -1,9 +1,11 @@
 // Which buildings a painting shows, as it's read back from the page.
 import test_tabs { BrowserTab, becomes_true, css, open_tab, wait }
 import ./album/painting { Painting }
+import ./area { Area }
 import ./chance { Dice }
 import ./helpers {
-  copy_link, jump_well, link_to, ms_to_cue, open_album, open_game, stage, text_of, well_jumped,
+  Hung, copy_link, jump_well, link_to, ms_to_cue, open_album, open_game, stage, text_of,
+  well_jumped,
 }
 import ./ink/brush { Brush }
 import ./ink/miniature { Miniature }
@@ -32,20 +34,22 @@ fn landmarks(building: Building, size: F64, take loaded: Brush) -> List<Point> {
   })
 }
 
+fn frame_of(made: Painting) -> Area {
+  repainting.repaint(made, _ => {}, () => {}).frame
+}
+
 // Names each rooftop by whichever building's lines are darkest there on the canvas.
 fn rooftops_seen(tab: BrowserTab, made: Painting) -> Text {
-  (canvas, land) = (css(".picture canvas:last-child"), Landscape(made.seed))
-  frame = repainting.repaint(made, _ => {}, () => {}).frame
-  scale = tab.bounding_box(canvas).width / frame.size().x
+  (hung, land) = (Hung(tab, frame_of(made)), Landscape(made.seed))
   var seen = List<Text>()
   for beat in 21..min(made.strokes.size, 32) {
     :rooftop(_, size) = land.motif(beat) else panic("stroke {beat + 1} isn't a rooftop")
-    foot = Point.from_spot(made.strokes[beat].spot) - frame.from
+    foot = Point.from_spot(made.strokes[beat].spot)
     load = ease(F64(made.strokes[beat].clearance), 250.0, 720.0)
     loaded = Brush { dice: Dice(made.seed, beat + 1), load }
     reds = Building.all.map(building => {
-      pixels = landmarks(building, size, loaded).map(place => (foot + place) * scale)
-      pixels.sum(pixel => Int(tab.color_at(canvas, pixel.x, pixel.y).r)) / pixels.size
+      places = landmarks(building, size, loaded)
+      places.sum(place => Int(hung.color_on(foot + place).r)) / places.size
     })
 
     seen.push(Building.all.min_by(building => reds[Int(building)])?.name else "")
@@ -178,9 +182,7 @@ test "a late spring that misses the mark paints the same building, dry and on it
 
   // It's far from any other ink, and bare paper's red is 248.
   beneath = Point.from_spot(late.spot) + Point(0.0, 10.0)
-  frame = repainting.repaint(made, _ => {}, () => {}).frame
-  pixel = (beneath - frame.from) * (tab.bounding_box(css("#painting")).width / frame.size().x)
-  expect tab.color_at(css("#painting"), pixel.x, pixel.y).r < 235
+  expect Hung(tab, frame_of(made)).color_on(beneath).r < 235
 }
 
 test "an old link is in the album if a new run has made the same picture, and not otherwise" {

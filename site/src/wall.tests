@@ -1,5 +1,8 @@
 import test_tabs { BrowserTab, becomes_true, css, open_tab, wait }
-import ./helpers { jump_well, open_album, open_game, painting_keys, text_of, well_jumped }
+import ./helpers {
+  jump_well, open_album, open_game, paint_one_mountain, painting_keys, save_picture, text_of,
+  well_jumped,
+}
 import ./point { spread }
 
 with test_tabs
@@ -98,8 +101,7 @@ test "paintings that can't be read are counted and left stored, and the rest are
 test "two tabs keep each other's paintings, and a full browser drops none" {
   set_time_limit(3m)
   (first, second) = (open_game(width: 640, height: 400), open_game(width: 640, height: 400))
-  first.press("space")
-  wait(5600ms)
+  paint_one_mountain(first)
   first.click("Jump again")
 
   // The second tab trips at the same moment as the first, or during its run.
@@ -112,8 +114,7 @@ test "two tabs keep each other's paintings, and a full browser drops none" {
 
   first.set_storage_full(true)
   first.click("Jump again")
-  first.press("space")
-  wait(5600ms)
+  paint_one_mountain(first)
   expect first.is_visible("Couldn't keep this painting")
   first.reload()
   first.click("Album")
@@ -139,11 +140,10 @@ test "Space works the focused button, and starts no run behind it" {
 test "closing the album goes back to the ending that it was opened from" {
   set_time_limit(2m)
   tab = open_game()
-  tab.press("space")
-  wait(5600ms)
-  picture = helpers.save_picture(tab)
+  paint_one_mountain(tab)
+  picture = save_picture(tab)
   tab.click("Album")
   tab.click("Close")
-  expect tab.address() == "/?landscape=2" and helpers.save_picture(tab) == picture
+  expect tab.address() == "/?landscape=2" and save_picture(tab) == picture
   expect painting_keys(tab).size == 1
 }

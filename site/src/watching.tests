@@ -1,28 +1,25 @@
-import test_tabs { BrowserTab, TestColor, becomes_true, css, open_tab, wait }
+import test_tabs { BrowserTab, becomes_true, css, open_tab, wait }
 import ./album/painting { Painting }
-import ./helpers { copy_link, link_to, open_game, painting_keys, save_picture, well_jumped }
+import ./helpers {
+  Hung, copy_link, link_to, open_game, paint_one_mountain, painting_keys, save_picture, well_jumped,
+}
 import ./ink/repainting { Mounting }
 import ./ink/strokes
 import ./point { Point }
 
 with test_tabs
 
-fn color_on(tab: BrowserTab, mounting: Mounting, place: Point) -> TestColor {
-  canvas = css(".picture canvas:last-child")
-  pixel = (place - mounting.frame.from) * (tab.bounding_box(canvas).width / mounting.frame.size().x)
-  tab.color_at(canvas, pixel.x, pixel.y)
-}
-
 // Looks for the seal's border, and at the middle of the first line of a few strokes.
 fn seen(tab: BrowserTab, made: Painting, mounting: Mounting) -> Text {
+  hung = Hung(tab, mounting.frame)
   var found = List<Text>()
   for (beat, name) in [(0, "mountain"), (8, "pine"), (21, "pagoda")] {
     outline = strokes.dabs(made.landscape(), beat, made.strokes[beat])[0].shapes[0]
     middle = outline[outline.size / 4].toward(outline[outline.size - 1 - outline.size / 4], 0.5)
-    if color_on(tab, mounting, middle).r < (if beat == 0 { 200 } else { 80 }) { found.push(name) }
+    if hung.color_on(middle).r < (if beat == 0 { 200 } else { 80 }) { found.push(name) }
   }
 
-  border = color_on(tab, mounting, mounting.seal_place + Point(74.0, 0.0))
+  border = hung.color_on(mounting.seal_place + Point(74.0, 0.0))
   if border.r > border.g + 80 { found.push("seal") }
   found.join(" ")
 }
@@ -51,14 +48,13 @@ test "the strokes come in order and the seal last, while saving and copying give
   expect seen(tab, made, mounting) == "mountain pine pagoda seal"
   expect tab.screen() == wall and painting_keys(tab).is_empty()
   expect becomes_true(helpers.time_to_save, () => tab.downloads().size == 2)
-    and tab.downloads()[1].body == whole
+    and tab.downloads()[1] == whole
 }
 
 test "Stop or Escape shows the finished painting, which is still kept just once" {
   set_time_limit(2m)
   tab = open_game()
-  tab.press("space")
-  wait(5600ms)
+  paint_one_mountain(tab)
   for key in ["space", "escape"] {
     tab.click("Watch it painted")
     wait(100ms)

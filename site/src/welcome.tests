@@ -1,5 +1,5 @@
 import test_tabs { css, open_tab, wait }
-import ./helpers { stage, text_of }
+import ./helpers { is_inside, stage, text_of, window_box }
 
 with test_tabs
 
@@ -28,8 +28,7 @@ test "the title fits a phone, either way up" {
   tab = open_tab("/")
   tab.resize(width, height)
   for box in tab.bounding_boxes(css(".welcome > *, .stage")) {
-    expect box.x >= 0.0 and box.x + box.width <= F64(width)
-    expect box.y >= 0.0 and box.y + box.height <= F64(height)
+    expect is_inside(box, window_box(width, height))
   }
 }
 

@@ -1,29 +1,17 @@
 // A finished painting in a small window.
-import test_tabs { BoundingBox, BrowserTab, css, open_blank_tab, wait }
-import ./album/painting { Painting }
-import ./helpers { copy_link, jump_well, link_to, open_game, save_picture, text_of, well_jumped }
+import test_tabs { BrowserTab, css, open_blank_tab, wait }
+import ./helpers {
+  copy_link, expect_all_in_view, is_inside, jump_well, link_to, open_game, paint_one_mountain,
+  save_picture, text_of, well_jumped,
+}
 import ./land/landscape { Landscape, Seed }
 import ./rules/spot { Spot, field_height, field_width }
 
 with test_tabs
 
-fn is_inside(box: BoundingBox, outer: BoundingBox) -> Bool {
-  outer.x <= box.x
-    and box.x + box.width <= outer.x + outer.width + 0.5
-    and outer.y <= box.y
-    and box.y + box.height <= outer.y + outer.height + 0.5
-}
-
-// Nothing has to be scrolled to, except for some lines of the label.
-fn expect_all_in_view(tab: BrowserTab) {
-  (screen, hung) = (tab.bounding_box(css("main")), tab.bounding_box(css("#painting")))
-  expect is_inside(hung, screen) and (hung.width >= 240.0 or hung.height >= 150.0)
-  boxes = tab.bounding_boxes(css(".label, footer button"))
-  expect boxes.size >= 7
-  for i, box in boxes {
-    expect is_inside(box, screen) and box.height >= 24.0
-    expect not box.overlaps(hung) and not boxes[..i].any(other => other.overlaps(box))
-  }
+// A label only scrolls by whole pixels.
+fn label_shows(tab: BrowserTab, line: Str) -> Bool {
+  is_inside(tab.bounding_box(css(line)), tab.bounding_box(css(".label")), slack: 0.5)
 }
 
 fn use_shared_buttons(tab: BrowserTab) {
@@ -38,11 +26,10 @@ test "in a small window, the ending shows its painting, and each button works" {
   (width, height) = each((320, 300), (360, 340), (412, 380), (568, 320))
   tab = open_game(landscape: 7, width: width, height: height)
   for last in ["Jump again", "New landscape"] {
-    tab.press("space")
-    wait(5600ms)
-    expect_all_in_view(tab)
+    paint_one_mountain(tab)
+    expect_all_in_view(tab, width, height)
     tab.scroll_by(css(".label"), 0.0, 200.0)
-    expect is_inside(tab.bounding_box(css(".kept")), tab.bounding_box(css(".label")))
+    expect label_shows(tab, ".kept")
     use_shared_buttons(tab)
     tab.click("Album")
     tab.click("Close")
@@ -63,20 +50,20 @@ test "on a small phone, a long run's painting shows at the ending, in the album 
   tab.resize(320, 454)
   wait(4s)
   expect text_of(tab, ".craft") == "120 strokes: 120 full, 120 on the mark"
-  expect_all_in_view(tab)
+  expect_all_in_view(tab, 320, 454)
   link = copy_link(tab)
 
   tab.tap("Album")
   tab.tap(css(".framed"))
   use_shared_buttons(tab)
-  expect_all_in_view(tab)
+  expect_all_in_view(tab, 320, 454)
   tab.tap("Remove")
   tab.tap(css("dialog button", text: "Remove"))
   wait(1s)
 
   tab.visit(link)
   use_shared_buttons(tab)
-  expect_all_in_view(tab)
+  expect_all_in_view(tab, 320, 454)
   tab.tap("Keep")
   expect tab.is_visible("In your album")
   tab.tap("Jump this landscape")
@@ -93,11 +80,9 @@ fn expect_all_in_any_window(tab: BrowserTab) {
   for width in [320, 360, 412, 460, 461, 530, 600, 601, 740, 1280] {
     for height in [300, 340, 400, 454, 500, 501, 600, 601, 761] {
       tab.resize(width, height)
-      expect_all_in_view(tab)
+      expect_all_in_view(tab, width, height)
       expect not tab.overflows_horizontally(css("html, main, section, footer, .label"))
-      if tab.is_visible(css(".refused")) {
-        expect is_inside(tab.bounding_box(css(".refused")), tab.bounding_box(css(".label")))
-      }
+      if tab.is_visible(css(".refused")) { expect label_shows(tab, ".refused") }
     }
   }
 }
