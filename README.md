@@ -214,7 +214,7 @@ Nothing is proved about this. It's tested that the first press paints a full mou
 | app.stet, address.stet | Which screen shows |
 | chords.stet | One of the mouse's buttons, while another is down |
 | welcome.stet, hud.stet, finale.stet | The title, the run and its ending |
-| wall.stet, viewing.stet | The album, and a painting from it or from a link |
+| album.stet, viewing.stet | The album, and a painting from it or from a link |
 | gallery.stet | How any painting hangs |
 
 test/mishaps.py stalls the built page, presses between its frames and wipes its canvases, which a page test can't do. test/presses.sh taps and pauses in such gaps, and holds several of the mouse's buttons. test/album.sh times a full album and "Save picture", and opens huge links. To run one alone, use `stet build && SITE=site/tmp/site test/mishaps.py`.

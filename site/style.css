@@ -272,7 +272,7 @@ main {
 .framed small { color: var(--dim); font-size: 0.85em }
 .framed .friend { color: var(--coral) }
 
-/* A picture has its room before it's painted, so that the wall holds still. */
+/* A picture has its room before it's painted, so that the album holds still. */
 .hook { container-type: size; display: grid; place-items: end center; width: 100%; aspect-ratio: 1.45 }
 
 .hook canvas {

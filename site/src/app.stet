@@ -2,6 +2,7 @@ import browser
 import site
 import widgets/dialog
 import ./address
+import ./album { Album }
 import ./album/shelf
 import ./chords
 import ./finale { Finale }
@@ -9,7 +10,6 @@ import ./hud { Hud }
 import ./play
 import ./speaker
 import ./viewing { FromAlbum, FromLink }
-import ./wall { Album }
 import ./welcome { Welcome }
 
 const config = site.Config { wasm: ["site/src/ink/as_wasm"] }

@@ -1,14 +1,15 @@
 import test_tabs { BrowserTab, css, wait }
+import ./canvas_model { bare_paper, red_at }
 import ./helpers {
-  Hung, bare_paper, expect_all_in_view, first_mark, jump_well, open_game, open_large,
-  paint_one_mountain, red_at, save_picture, stage, text_of,
+  Hung, expect_all_in_view, first_mark, jump_well, open_game, open_large, paint_one_mountain,
+  save_picture, stage, text_of,
 }
 import ./ink/brush { Dab }
 import ./ink/framing
 import ./ink/sealing
 import ./ink/strokes
 import ./land/landscape { Landscape, Seed }
-import ./picture { Picture }
+import ./png_reader { Picture }
 import ./point { Point, spread }
 import ./rules/game { Stroke }
 import ./scene/poses { sprawl, sprawl_angle }

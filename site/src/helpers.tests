@@ -6,7 +6,6 @@ import test_tabs {
 }
 import ./album/painting { Painting }
 import ./area { Area }
-import ./ink/brush { Dab }
 import ./land/landscape { Landscape, Seed }
 import ./point { Point, spread }
 import ./rules/game { Stroke }
@@ -176,33 +175,4 @@ pub fn expect_all_in_view(tab: BrowserTab, width: Int, height: Int) {
     expect is_inside(box, screen) and box.height >= 24.0
     expect not box.overlaps(hung) and not boxes[..i].any(other => other.overlaps(box))
   }
-}
-
-// How many times a shape's edge goes round a place.
-pub fn winding(shape: [Point], place: Point) -> Int {
-  var turns = 0
-  for i, from in shape {
-    to = shape[(i + 1) % shape.size]
-    if (from.y <= place.y) == (to.y <= place.y) { continue }
-    crossing = from.x + (to.x - from.x) * (place.y - from.y) / (to.y - from.y)
-    if crossing > place.x {
-      turns += if to.y > from.y { 1 } else { -1 }
-    }
-  }
-
-  turns
-}
-
-pub const bare_paper = 248.0
-
-// A slow model of the canvas. Ink has a red of 20.
-pub fn red_at(dabs: [Dab], place: Point, under: F64 = bare_paper) -> F64 {
-  var red = under
-  for dab in dabs {
-    if dab.shapes.sum(shape => winding(shape, place)) == 0 { continue }
-    strength = dab.mist.map(it => (it.bottom - place.y) / (it.bottom - it.top)) else 1.0
-    red += (20.0 - red) * dab.tone * strength.clamp(0.0, 1.0)
-  }
-
-  red
 }

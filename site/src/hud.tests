@@ -42,3 +42,16 @@ test "in any window, nothing lies over a place where the jumper can be caught" {
 
   expect text_of(tab, ".hint") == "Caught by the rope!"
 }
+
+test "after eight mountains, the ropes go on to pines" {
+  set_time_limit(2m)
+  tab = open_game()
+  for beat in 0..8 {
+    expect text_of(tab, ".subjects [aria-current=true]") == "Mountains"
+    tab.press("space")
+    wait(1371ms - 40ms * beat)
+  }
+
+  expect text_of(tab, ".count, .verdict, .subjects [aria-current=true]")
+    == "8 strokes | Full and true × 8 | Pines"
+}

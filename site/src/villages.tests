@@ -194,7 +194,7 @@ test "an old link is in the album if a new run has made the same picture, and no
   expect text_of(tab, "footer button:last-child") == said
 }
 
-test "the album's wall shows an old town beside the same landscape's new hamlet" {
+test "the album shows an old town beside the same landscape's new hamlet" {
   set_time_limit(2m)
   paintings = [old_painting(), well_jumped(9, 32)]
   smalls = paintings.map(made => Miniature(made))

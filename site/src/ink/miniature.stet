@@ -1,5 +1,5 @@
-// A small copy of a painting, for the album's wall. One core can't paint a screenful in time, so
-// this fills the pixels itself, and a worker can do that without a canvas.
+// A small copy of a painting, for the album. One core can't paint a screenful in time, so this
+// fills the pixels itself, and a worker can do that without a canvas.
 import ../album/painting { Painting }
 import ../area { Area }
 import ../point { Point, mix }

@@ -1,4 +1,5 @@
-import ../helpers { bare_paper, red_at, well_jumped, winding }
+import ../canvas_model { bare_paper, red_at, winding }
+import ../helpers { well_jumped }
 import ../land/landscape { Landscape }
 import ./strokes
 

@@ -1,4 +1,4 @@
-import ../helpers { bare_paper, red_at }
+import ../canvas_model { bare_paper, red_at }
 import ../land/landscape { Landscape }
 import ../rules/game { Stroke }
 import ../rules/spot { Spot }

@@ -1,4 +1,4 @@
-import ../helpers { bare_paper, red_at }
+import ../canvas_model { bare_paper, red_at }
 import ../land/landscape { Seed }
 import ../land/villages { Village }
 import ../rules/spot { Spot }

@@ -1,15 +1,20 @@
 // These read the stage back as a game is played, and look for what the rules say is there.
 import math { tau }
 import test_tabs { BrowserTab, TestColor, css, wait }
-import ./area
-import ./helpers { first_mark, open_game, paint_one_mountain, red_at, text_of }
+import ./area { Area }
+import ./canvas_model { red_at }
+import ./helpers { first_mark, open_game, paint_one_mountain, text_of }
 import ./ink/framing
 import ./ink/strokes
-import ./point { spread, units }
+import ./point { Point, spread, units }
 import ./rules/ropes { Rope }
 import ./rules/spot { Spot }
 import ./rules/tempo { cue }
+import ./scene/camera
+import ./scene/ending
+import ./scene/stage { Stage }
 import ./scene/turners { Turners }
+import ./session { Session }
 
 with test_tabs
 
@@ -129,6 +134,25 @@ test "either rope is seen on the ankles that it catches, and is held there for h
     expect twin.color_over(Point.from_spot(twin.model.run.spot), height: 7.0) == black
     twin.next_frame()
   }
+}
+
+test "the mark is drawn where it's aimed at, and the rope is drawn on the ankles that it catches" {
+  set_time_limit(2m)
+  tab = open_game()
+  expect tab.color_at(helpers.stage(), first_mark().x, first_mark().y) == red
+
+  var model = Session(2)
+  model.press()
+  model.release()
+  for _ in 0..22 { model.advance(100.0) }
+  between_ankles =
+    camera.following(model, helpers.window).project(Point.from_spot(model.run.spot), height: 7.0)
+
+  tab.press("space")
+  wait(1400ms)
+  expect tab.color_at(helpers.stage(), between_ankles.x, between_ankles.y).r > 60
+  wait(800ms)
+  expect tab.color_at(helpers.stage(), between_ankles.x, between_ankles.y) == black
 }
 
 test "a stroke shows on the paper during the run, but not before its landing" {

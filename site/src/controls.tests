@@ -1,10 +1,8 @@
-// In these tests the first rope passes at 378 ms, a tap lands at 604 ms, the next cue is at 1,371
-// ms and the second rope passes at 1,738 ms.
-import test_tabs { BrowserTab, TestColor, wait }
+// The mouse, fingers and keys. In these tests the first rope passes at 378 ms, a tap lands at 604
+// ms, the next cue is at 1,371 ms and the second rope passes at 1,738 ms.
+import test_tabs { BrowserTab, wait }
 import ./helpers { first_mark, open_game, open_large, stage, text_of }
 import ./point { Point }
-import ./scene/camera
-import ./session { Session }
 
 with test_tabs
 
@@ -224,51 +222,4 @@ test "a key that's still held doesn't end a pause by repeating" {
   tab.press("escape")
   tab.key_repeat("space")
   expect text_of(tab, ".hint") == "Paused. Press to carry on."
-}
-
-test "the sound stays off through a jump and a reload" {
-  set_time_limit(2m)
-  tab = open_game()
-  expect tab.attribute("Sound", "aria-pressed") == "true"
-  tab.click("Sound")
-  tab.press("space")
-  wait(800ms)
-  expect text_of(tab, ".count") == "1 stroke"
-  tab.reload()
-  tab.click("Step in")
-  expect tab.attribute("Sound", "aria-pressed") == "false"
-}
-
-test "the mark is drawn where it's aimed at, and the rope is drawn on the ankles that it catches" {
-  set_time_limit(2m)
-  tab = open_game()
-  expect tab.color_at(stage(), first_mark().x, first_mark().y)
-    == TestColor { r: 199, g: 56, b: 42, a: 255 }
-
-  var model = Session(2)
-  model.press()
-  model.release()
-  for _ in 0..22 { model.advance(100.0) }
-  between_ankles =
-    camera.following(model, helpers.window).project(Point.from_spot(model.run.spot), height: 7.0)
-
-  tab.press("space")
-  wait(1400ms)
-  expect tab.color_at(stage(), between_ankles.x, between_ankles.y).r > 60
-  wait(800ms)
-  expect tab.color_at(stage(), between_ankles.x, between_ankles.y)
-    == TestColor { r: 20, g: 22, b: 27, a: 255 }
-}
-
-test "after eight mountains, the ropes go on to pines" {
-  set_time_limit(2m)
-  tab = open_game()
-  for beat in 0..8 {
-    expect text_of(tab, ".subjects [aria-current=true]") == "Mountains"
-    tab.press("space")
-    wait(1371ms - 40ms * beat)
-  }
-
-  expect text_of(tab, ".count, .verdict, .subjects [aria-current=true]")
-    == "8 strokes | Full and true × 8 | Pines"
 }

@@ -1,4 +1,4 @@
-// Reads a PNG that a canvas has made, so that a test can look at a saved picture.
+// A helper that reads a PNG which a canvas has made, so that a test can look at a saved picture.
 import cursor/low_bits { Reader }
 
 // Each row is the number of its filter, and then four bytes for each pixel.

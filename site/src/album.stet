@@ -1,4 +1,4 @@
-// The album, as a wall of small framed pictures.
+// The album's screen, which lists the paintings that are kept as small framed pictures.
 import browser
 import locale
 import worker
@@ -13,7 +13,7 @@ import ./scene/drawing
 import ./scene/signature
 import ./welcome { StepIn }
 
-// These outlast a visit to one painting, so that the wall is as it was left.
+// These outlast a visit to one painting, so that the album is as it was left.
 var order = Order.newest
 var last_chosen: Text? = none
 var miniatures = Map<Text, Frozen<Miniature>>()
