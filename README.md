@@ -217,6 +217,6 @@ Nothing is proved about this. It's tested that the first press paints a full mou
 | album.stet, viewing.stet | The album, and a painting from it or from a link |
 | gallery.stet | How any painting hangs |
 
-test/mishaps.py stalls the built page, presses between its frames and wipes its canvases, which a page test can't do. test/presses.sh taps and pauses in such gaps, and holds several of the mouse's buttons. test/album.sh times a full album and "Save picture", and opens huge links. To run one alone, use `stet build && SITE=site/tmp/site test/mishaps.py`.
+The scripts in test/ drive the built page, to do what a page test can't. Each runs the folder of its name, through test/harness/. To run one alone, use `stet build && SITE=site/tmp/site test/stalls.sh`.
 
 It uses Stet's look, icons, toasts, widgets/dialog and extra/zoomable. A pause isn't a dialog, since the press that ends it has to reach the game. It leaves out widgets/shortcuts, which doesn't hear a key being let go, and widgets/tabs, since the album's two orders are one list and not two panels. The one button with only an icon is a loudspeaker, so it does without widgets/tooltips.

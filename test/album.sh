@@ -1,3 +1,3 @@
 #!/bin/sh
 # Tries a full album and awkward links in the built page, and times "Save picture".
-exec "$(dirname "$0")/mishaps.py" album
+exec python3 "$(dirname "$0")/harness/run.py" album

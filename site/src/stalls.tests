@@ -1,5 +1,5 @@
 // A page that draws a frame 3 ms before a cue, and the next one 100 ms later. Every `wait` ends
-// with a frame, so presses in such a gap are left to session.tests and test/mishaps/.
+// with a frame, so presses in such a gap are left to session.tests and test/stalls/.
 import test_tabs { BrowserTab, wait }
 import ./helpers { play_until_cue, shows_red_ring, text_of }
 

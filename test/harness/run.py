@@ -1,7 +1,7 @@
-#!/usr/bin/env python3
-"""Runs each script in test/mishaps/ in the built page, to do what a page test can't.
+"""Runs a suite of scripts in the built page, to do what a page test can't.
 
-An argument names another of test/'s folders to run instead.
+The argument names one of test/'s folders. Each of its scripts gets a new tab, and all of the
+helpers that are beside this file.
 """
 import http.server
 import json
@@ -13,8 +13,9 @@ import tempfile
 import threading
 from pathlib import Path
 
-FOLDER = Path(__file__).parent / "mishaps"
-SCRIPTS = FOLDER.with_name(sys.argv[1]) if sys.argv[1:] else FOLDER
+HARNESS = Path(__file__).resolve().parent
+HELPERS = "\n".join(it.read_text() for it in sorted(HARNESS.glob("*.js")))
+SCRIPTS = sorted(HARNESS.with_name(sys.argv[1]).glob("*.test.js")) or sys.exit("no such suite")
 
 
 class Site(http.server.SimpleHTTPRequestHandler):
@@ -70,7 +71,7 @@ def failure_of(chromium, script):
     receive(chromium, lambda message: message.get("method") == "Page.loadEventFired")
     call(chromium, "Runtime.addBinding", tab, name="sendMouse")
 
-    source = f"(async () => {{ {(FOLDER / 'helpers.js').read_text()} {script.read_text()} }})()"
+    source = f"(async () => {{ {HELPERS} {script.read_text()} }})()"
     answer = call(chromium, "Runtime.evaluate", tab, expression=source, awaitPromise=True)
     call(chromium, "Target.closeTarget", **target)
     return answer["result"]["description"] if "exceptionDetails" in answer else None
@@ -80,7 +81,7 @@ server = http.server.ThreadingHTTPServer(("127.0.0.1", 0), Site)
 threading.Thread(target=server.serve_forever, daemon=True).start()
 with tempfile.TemporaryDirectory(ignore_cleanup_errors=True) as profile:
     with start_chromium(profile) as chromium:
-        failures = {it.name: failure_of(chromium, it) for it in sorted(SCRIPTS.glob("*.test.js"))}
+        failures = {it.name: failure_of(chromium, it) for it in SCRIPTS}
 
 for name, failure in failures.items():
     print(f"{name}: {failure or 'passed'}")

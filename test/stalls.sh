@@ -1,0 +1,3 @@
+#!/bin/sh
+# Stalls the built page, and presses keys between its frames.
+exec python3 "$(dirname "$0")/harness/run.py" stalls
