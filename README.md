@@ -190,6 +190,8 @@ Nothing is proved about this. It's tested that the first press paints a full mou
 - Missing a mark ends a streak, but not the run. The next mark is brought within reach.
 - A hop that clears no rope paints nothing. If you clear one rope and are caught by the next before you land, the first still paints, where you fall.
 - After a pause in the air, the ropes don't wait for someone who lands after the cue, since they weren't standing at it.
+- If you hold the press that ends a pause in the air, you float if the rope that you're jumping has yet to pass. If it has passed, you land and don't spring again.
+- If the browser asks for reduced motion, the title's jumper holds still. A run plays as usual.
 - Ropes that are waiting for your spring can be paused again, and one press is then still the spring.
 - A press during a stall that's too late for the rope doesn't end the pause, which you haven't seen yet.
 - A lull counts even if it's over before the painting hangs. Any of the mouse's buttons puts it off, anywhere on the page, even while another is down.

@@ -98,6 +98,14 @@ test "paintings that can't be read are counted and left stored, and the rest are
   for i, text in spoiled { expect tab.stored(:local, "painting/{i + 1}") == text }
 }
 
+test "one painting that can't be read is spoken of as one" {
+  set_time_limit(2m)
+  tab = open_album(List.filled(2, well_jumped(7, 1)))
+  tab.store(:local, "painting/2", "")
+  expect text_of(tab, ".unreadable, cite")
+    == "1 painting can't be read. It's still stored. | {cloud}"
+}
+
 test "two tabs keep each other's paintings, and a full browser drops none" {
   set_time_limit(3m)
   (first, second) = (open_game(width: 640, height: 400), open_game(width: 640, height: 400))

@@ -1,7 +1,7 @@
 // The mouse, fingers and keys. In these tests the first rope passes at 378 ms, a tap lands at 604
 // ms, the next cue is at 1,371 ms and the second rope passes at 1,738 ms.
 import test_tabs { BrowserTab, wait }
-import ./helpers { first_mark, open_game, open_large, stage, text_of }
+import ./helpers { first_mark, jump_well, open_game, open_large, stage, text_of }
 import ./point { Point }
 
 with test_tabs
@@ -100,6 +100,18 @@ fn click_at(tab: BrowserTab, place: Point) {
   tab.point_at(stage(), place.x, place.y)
   tab.pointer_down()
   tab.pointer_up()
+}
+
+test "a late tap that's far from the mark is thin or dry, and off the mark" {
+  set_time_limit(2m)
+  (delay, said) = each((189ms, "Thin, and off the mark"), (329ms, "Dry, and off the mark"))
+  tab = open_large()
+  jump_well(tab, 1)
+  wait(delay)
+  tab.finger_down(stage(), corner.x, corner.y)
+  tab.finger_up()
+  wait(800ms)
+  expect text_of(tab, ".count, .verdict") == "2 strokes | {said}"
 }
 
 test "a nudge of the mouse doesn't take the aim from Space, but a click does" {

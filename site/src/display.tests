@@ -20,7 +20,7 @@ with test_tabs
 
 const black = TestColor { r: 20, g: 22, b: 27, a: 255 }
 const gray = TestColor { r: 77, g: 74, b: 70, a: 255 }
-const red = TestColor { r: 199, g: 56, b: 42, a: 255 }
+const red = helpers.vermilion
 
 // A page, and a model that's given the same presses and frames.
 data Twin { tab: BrowserTab, model: Session, scene: Stage, pair: Turners }

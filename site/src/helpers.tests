@@ -15,6 +15,7 @@ import ./session { Session }
 
 pub const window = Point(800.0, 600.0)
 pub const large_window = Point(1280.0, 800.0)
+pub const vermilion = TestColor { r: 199, g: 56, b: 42, a: 255 }
 
 // Opens a landscape, with the ropes waiting for the first press.
 pub fn open_game(landscape: Int = 2, width: Int = 800, height: Int = 600) -> BrowserTab {
@@ -135,7 +136,7 @@ pub fn shows_red_ring(tab: BrowserTab, strokes: Int) -> Bool {
   eye = camera.following(model, large_window)
   spread(8).all(share => {
     pixel = eye.project(Point.from_spot(model.run.spot) + Point.at_angle(share * tau / 2.0) * 30.0)
-    tab.color_at(stage(), pixel.x, pixel.y) == TestColor { r: 199, g: 56, b: 42, a: 255 }
+    tab.color_at(stage(), pixel.x, pixel.y) == vermilion
   })
 }
 

@@ -1,5 +1,5 @@
 import test_tabs { BoundingBox, css, wait }
-import ./helpers { open_game, text_of }
+import ./helpers { ms_to_cue, open_game, play_until_cue, text_of }
 import ./point { Point }
 import ./scene/camera
 import ./session { Session }
@@ -54,4 +54,21 @@ test "after eight mountains, the ropes go on to pines" {
 
   expect text_of(tab, ".count, .verdict, .subjects [aria-current=true]")
     == "8 strokes | Full and true × 8 | Pines"
+}
+
+test "the rooftops are underlined from 21 strokes, and the birds from 32" {
+  set_time_limit(3m)
+  tab = play_until_cue(20)
+  tab.resize(1280, 800)
+  var underlined = List<Text>()
+  for beat in 20..=32 {
+    if beat is 20 | 21 | 31 | 32 {
+      underlined.push(text_of(tab, ".count b, .subjects [aria-current=true]"))
+    }
+
+    tab.press("space")
+    wait(1ms * (ms_to_cue(beat + 1) - ms_to_cue(beat)))
+  }
+
+  expect underlined == ["20 | Pines", "21 | Rooftops", "31 | Rooftops", "32 | Birds"]
 }

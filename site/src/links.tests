@@ -2,14 +2,31 @@
 import test_tabs { becomes_true, css, open_tab, wait }
 import ./album/painting { Painting }
 import ./helpers {
-  copy_link, link_to, ms_to_cue, open_game, paint_one_mountain, save_picture, stage, text_of,
-  well_jumped,
+  copy_link, link_to, ms_to_cue, open_game, open_large, paint_one_mountain, save_picture, stage,
+  text_of, well_jumped,
 }
 import ./land/landscape { Landscape }
 import ./rules/game { Stroke }
 import ./rules/spot { Spot }
 
 with test_tabs
+
+test "the first run that README.md shows has its label and its link" {
+  set_time_limit(2m)
+  tab = open_large()
+  paint_one_mountain(tab)
+  expect tab.texts(css(".label > *")) == [
+    "Drifting Cloud over Lost Sandal River",
+    "1 mountain",
+    "1 stroke: 1 full, 1 on the mark",
+    "Your longest run: 1 stroke",
+    "Kept in your album",
+  ]
+
+  expect copy_link(tab) == "/#painting=AAAABwArGC0edKc-.c7fb0634" and tab.is_visible("Link copied")
+  wait(3s)
+  expect not tab.is_visible("Link copied")
+}
 
 test "a link and the album give the very picture and label that the run ended with" {
   set_time_limit(5m)

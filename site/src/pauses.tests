@@ -1,6 +1,6 @@
-// Coming back from a pause.
+// Coming back from a pause. test/pauses/ has those that a page test can't bring about.
 import test_tabs { BrowserTab, wait }
-import ./helpers { ms_to_cue, play_until_cue, shows_red_ring, text_of }
+import ./helpers { ms_to_cue, open_large, play_until_cue, shows_red_ring, text_of }
 
 with test_tabs
 
@@ -58,4 +58,31 @@ test "after a pause in the air, the ropes wait at the next cue" {
   tab.press("space")
   wait(300ms)
   expect shown(tab) == "62 strokes | Full and true × 62"
+}
+
+// The first rope passes at 378 ms.
+fn hold_after_pause_in_first_jump(paused_at: Duration) -> BrowserTab {
+  tab = open_large()
+  tab.press("space")
+  wait(paused_at)
+  tab.press("escape")
+  tab.key_down("space")
+  tab
+}
+
+test "a held press that ends a pause in the air floats a jumper whose rope has yet to pass" {
+  set_time_limit(2m)
+  tab = hold_after_pause_in_first_jump(100ms)
+  wait(1100ms)
+  expect shown(tab) == "0 strokes | Let go to come down."
+}
+
+test "once the rope has passed, that press neither floats the jumper nor springs them again" {
+  set_time_limit(2m)
+  tab = hold_after_pause_in_first_jump(450ms)
+  wait(300ms)
+  expect shown(tab)
+    == "1 stroke | Full and true | Aim at the next mark, and spring as the ring turns red."
+  wait(3s)
+  expect shown(tab) == "1 stroke | Full and true | {ready}"
 }

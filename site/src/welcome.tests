@@ -1,5 +1,6 @@
-import test_tabs { css, open_tab, wait }
-import ./helpers { is_inside, stage, text_of, window_box }
+import test_tabs { BrowserTab, css, open_blank_tab, open_tab, wait }
+import ./helpers { vermilion, is_inside, stage, text_of, window_box }
+import ./point { Point }
 
 with test_tabs
 
@@ -40,4 +41,33 @@ test "a double click on Step in leaves the ropes waiting" {
   tab.double_click("Step in")
   wait(200ms)
   expect text_of(tab, ".hint").starts_with("Aim at the dashed")
+}
+
+// The places on a grid that are red. It's fine enough that some are on the jumper's tunic.
+fn red_places(tab: BrowserTab) -> List<Point> {
+  List
+    .filled_by(40 * 20, i => Point(120.0, 300.0) + Point(F64(i % 40), F64(i / 40)) * 16.0)
+    .filter(place => tab.color_at(stage(), place.x, place.y) == vermilion)
+}
+
+test "the title's jumper holds still just if reduced motion is asked for, and a run never does" {
+  set_time_limit(3m)
+  is_reduced = each(true, false)
+  tab = open_blank_tab()
+  tab.resize(1280, 800)
+  tab.set_frame_rate(12)
+  tab.set_reduced_motion(is_reduced)
+  tab.visit("/?landscape=7")
+  wait(3s)
+  places = red_places(tab)
+  expect places.size >= 3
+  for _ in 0..3 {
+    wait(1s)
+    expect places.all(it => tab.color_at(stage(), it.x, it.y) == vermilion) == is_reduced
+  }
+
+  tab.click("Step in")
+  tab.press("space")
+  wait(800ms)
+  expect text_of(tab, ".count, .verdict") == "1 stroke | Full and true"
 }

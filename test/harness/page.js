@@ -2,6 +2,7 @@
 const find = (selector) => document.querySelector(selector);
 const button = (label) => [...document.querySelectorAll("button")].find((it) => it.textContent == label);
 const nextFrame = () => new Promise(requestAnimationFrame);
+const tellBrowser = (method, params) => sendCommand(JSON.stringify({ method, params }));
 
 function expect(isSo, complaint) {
   if (!isSo) throw new Error(complaint);
@@ -13,6 +14,11 @@ async function until(condition) {
     expect(performance.now() < deadline, `gave up waiting for ${condition}`);
     await nextFrame();
   }
+}
+
+async function resize(width, height) {
+  tellBrowser("Emulation.setDeviceMetricsOverride", { width, height, deviceScaleFactor: 1, mobile: false });
+  await until(() => innerWidth == width && innerHeight == height);
 }
 
 function sendKey(type, key) {

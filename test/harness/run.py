@@ -46,11 +46,10 @@ def receive(chromium, is_wanted):
         if is_wanted(message := json.loads(text)):
             return message
 
-        # A script's `sendMouse` works the browser's own mouse.
+        # A script's `tellBrowser` passes a command on to Chromium, such as to press a real button.
         if message.get("method") == "Runtime.bindingCalled":
-            params = json.loads(message["params"]["payload"])
-            tab = {"sessionId": message["sessionId"]}
-            send(chromium, {"id": 2, "method": "Input.dispatchMouseEvent", "params": params, **tab})
+            command = json.loads(message["params"]["payload"])
+            send(chromium, {"id": 2, "sessionId": message["sessionId"], **command})
 
 
 def send(chromium, command):
@@ -69,7 +68,7 @@ def failure_of(chromium, script):
     call(chromium, "Page.enable", tab)
     call(chromium, "Page.navigate", tab, url=f"http://127.0.0.1:{server.server_port}/?landscape=7")
     receive(chromium, lambda message: message.get("method") == "Page.loadEventFired")
-    call(chromium, "Runtime.addBinding", tab, name="sendMouse")
+    call(chromium, "Runtime.addBinding", tab, name="sendCommand")
 
     source = f"(async () => {{ {HELPERS} {script.read_text()} }})()"
     answer = call(chromium, "Runtime.evaluate", tab, expression=source, awaitPromise=True)

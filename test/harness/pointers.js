@@ -1,9 +1,9 @@
-// Works the browser's own mouse, in a run whose frames have been taken over.
+// Works the browser's own mouse and a finger, in a run whose frames have been taken over.
 const mouseBits = { left: 1, right: 2, middle: 4 };
 const mouse = { x: 0, y: 0, buttons: 0 };
 
 // The browser makes the events, and this sets their time before the page hears them.
-async function useMouse(time, type, button = "none") {
+async function sendPointer(time, method, params) {
   const listening = new AbortController();
   await new Promise((resolve) => {
     for (const name of ["pointerdown", "pointermove", "pointerup"]) {
@@ -11,11 +11,20 @@ async function useMouse(time, type, button = "none") {
       addEventListener(name, stamp, { capture: true, signal: listening.signal });
     }
 
-    sendMouse(JSON.stringify({ type, button, clickCount: 1, ...mouse }));
+    tellBrowser(method, params);
   });
 
   listening.abort();
   await settle();
+}
+
+async function tapFinger(place) {
+  await sendPointer(now, "Input.dispatchTouchEvent", { type: "touchStart", touchPoints: [place] });
+  await sendPointer(now, "Input.dispatchTouchEvent", { type: "touchEnd", touchPoints: [] });
+}
+
+function useMouse(time, type, button = "none") {
+  return sendPointer(time, "Input.dispatchMouseEvent", { type, button, clickCount: 1, ...mouse });
 }
 
 function moveMouse(place) {
