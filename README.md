@@ -212,7 +212,8 @@ Nothing is proved about this. It's tested that the first press paints a full mou
 | ink/ | The shapes that each stroke leaves, their queue for the paper, the frame, the seal's corner and miniatures |
 | scene/ | The camera, the people, the canvas and the replay |
 | album/ | A painting's code, and the paintings that are stored |
-| session.stet, play.stet | The clock and the aim, and the page's state |
+| session.stet, frame_clock.stet | The aim and pauses, and how much time is played in a stall |
+| play.stet | The page's state |
 | app.stet, address.stet | Which screen shows |
 | chords.stet | One of the mouse's buttons, while another is down |
 | welcome.stet, hud.stet, finale.stet | The title, the run and its ending |

@@ -7,6 +7,7 @@ import ./address
 import ./album/painting { Painting }
 import ./album/shelf
 import ./area { Area }
+import ./frame_clock { FrameClock }
 import ./land/landscape { Seed, last_seed }
 import ./point { Point }
 import ./scene/camera
@@ -14,7 +15,7 @@ import ./scene/drawing { Pen }
 import ./scene/ending
 import ./scene/sheet { Sheet }
 import ./scene/stage { Stage }
-import ./session { Session, longest_step_ms }
+import ./session { Session }
 import ./speaker
 import ./tune { Heard }
 
@@ -57,12 +58,8 @@ var is_space_aiming = false
 pub type Control = space | pointer(id: Int)
 var holder: Control? = none
 
-// The time, on the frames' clock, that the game has been played up to.
-var played_until = 0.0
+var clock = FrameClock()
 var begun_at = 0.0
-
-// When the latest stall stopped the ropes, and when a frame ended it.
-var stalled = (0.0, 0.0)
 
 pub fn random_seed() -> Seed { 1 + Random.below(last_seed) }
 
@@ -73,7 +70,7 @@ pub fn requested_seed() -> Seed {
 pub fn begin(seed: Seed) {
   speaker.wake()
   @is_demo = false
-  @begun_at = @played_until
+  @begun_at = @clock.played_until
   @screen = window_size()
 
   // Back returns to the painting that was being looked at, which may not have been kept.
@@ -84,6 +81,7 @@ pub fn begin(seed: Seed) {
 
 fn lay_out(take fresh: Session) {
   @current = fresh
+  @clock.begin_step()
   @scenery = Stage(@current, @screen)
   @paper.clear()
   @frame = none
@@ -96,8 +94,8 @@ fn lay_out(take fresh: Session) {
 // Presses call this too, so that they count from when they happened and not from the next frame.
 fn play_until(time: F64, is_drawn: Bool = true) {
   (heard, was_over) = (Heard(@current.run), @current.run.is_over)
-  @current.advance(time - @played_until, is_drawn: is_drawn)
-  @played_until = max(time, @played_until)
+  ms = @clock.play_until(time, is_drawn)
+  @current.advance(ms, is_drawn: is_drawn)
   if @is_demo { return }
   if @current.run.is_over and not was_over { keep_run() }
   for sound in tune.sounds_since(heard, @current.run) { speaker.play(sound) }
@@ -143,7 +141,7 @@ pub fn press(control: Control, time: F64) {
   }
 
   @holder = control
-  @current.press(was_stalled: @stalled.0 < time < @stalled.1)
+  @current.press(is_in_stall: @clock.is_stalled_at(time))
 }
 
 pub fn release(control: Control, time: F64) {
@@ -190,15 +188,14 @@ fn window_size() -> Point {
 
 pub fn animate(canvas: HTMLCanvasElement) {
   pen = drawing.pen_for(canvas)
-  var last_frame = await Window.next_frame()
+  first = await Window.next_frame()
+  _ = @clock.note_frame(first)
   loop {
     now = await Window.next_frame()
-    ms = min(now - last_frame, longest_step_ms)
-    if now - last_frame > longest_step_ms { @stalled = (last_frame + longest_step_ms, now) }
-    last_frame = now
+    ms = @clock.note_frame(now)
     if drawing.is_lost(pen) or not address.is_at_game {
       pause()
-      @played_until = now
+      @clock.skip_to(now)
       continue
     }
 
@@ -220,7 +217,7 @@ pub fn animate(canvas: HTMLCanvasElement) {
 
 fn demonstrate_until(time: F64) {
   if Window.matches_media("(prefers-reduced-motion: reduce)") {
-    @played_until = time
+    @clock.skip_to(time)
     return
   }
 

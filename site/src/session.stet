@@ -7,10 +7,6 @@ import ./rules/reachable { jump_to_mark }
 import ./rules/spot { Spot }
 import ./rules/tempo { ticks_per_beat }
 
-// If the page stalls, the ropes wait for it, so that nobody is caught by one that they never saw
-// coming.
-pub const longest_step_ms = 100.0
-
 // An aim this near the mark is drawn to its middle.
 const pull_of_mark = units(mark_radius) * 1.4
 
@@ -40,8 +36,6 @@ pub type Session {
   // A jump that's paused keeps this aim until it lands.
   kept_aim: Spot? = none,
   spare_ms: F64 = 0.0,
-  // How much further the game may go before a frame is drawn. Below 0, a stall has stopped it.
-  ms_left_in_step: F64 = longest_step_ms,
   red_ring: RedRing = :not_due,
   // From a pause, or a press that a stall made early, until the next spring, the ropes stop at any
   // cue that finds the jumper standing.
@@ -114,9 +108,8 @@ spec fn has_sprung(before: Game, after: Game) -> Bool {
   before.jumper.motion == :standing and after.jumper.motion == :springing
 }
 
-// `was_stalled` is for a press that was made while a stall had the ropes stopped, but is only heard
-// after the frame that ended it.
-pub fn Session.press(edit self, was_stalled: Bool = false) {
+// `is_in_stall` is for a press that was made while a stall had the ropes stopped.
+pub fn Session.press(edit self, is_in_stall: Bool = false) {
   claim is_only_button_changed(old @run, @run)
 
   // From the cue until the rope comes, a standing jumper's press is always a spring, even if it
@@ -134,7 +127,7 @@ pub fn Session.press(edit self, was_stalled: Bool = false) {
 
   // While the game goes on, it's a spring unless a stall has stopped the ropes short of the cue.
   claim if old @status == :jumping and old @is_short_of_cue() {
-    has_sprung(old @run, @run) == not (was_stalled or @ms_left_in_step < 0.0)
+    has_sprung(old @run, @run) == not is_in_stall
   }
 
   // The ropes wait for someone whom a press leaves short of the cue, and only a spring ends that.
@@ -145,7 +138,7 @@ pub fn Session.press(edit self, was_stalled: Bool = false) {
   // A press that's too late for the rope mustn't end a stall's pause before that has been seen.
   if @status == :tripped or @red_ring == :overdue { return }
 
-  were_ropes_stopped = @status == :paused or was_stalled or @ms_left_in_step < 0.0
+  were_ropes_stopped = @status == :paused or is_in_stall
   if were_ropes_stopped and @is_short_of_cue() {
     @waits_for_spring = true
   } else if @run.jumper.motion == :standing {
@@ -184,9 +177,9 @@ pub fn Session.put_off_lull(edit self) {
   if not @has_had_lull() { @quiet_ms = 0.0 }
 }
 
-// A press between two frames moves the game on without its being drawn. However many of those come
-// during a stall, they share one step with the next frame.
-pub fn Session.advance(edit self, elapsed_ms: F64, is_drawn: Bool = true) {
+// Plays as much time as frame_clock.stet allows. A press between two frames moves the game on
+// without its being drawn.
+pub fn Session.advance(edit self, ms: F64, is_drawn: Bool = true) {
   claim if old @status != :jumping { identical(@run, old @run) and @status == old @status }
   claim game.keeps_strokes(old @run, @run)
 
@@ -209,13 +202,6 @@ pub fn Session.advance(edit self, elapsed_ms: F64, is_drawn: Bool = true) {
 
   // Their wait lasts through a jump that was paused, unless the jumper is holding on to rebound.
   claim if old @waits_for_spring and not old @run.jumper.is_held { @waits_for_spring }
-
-  ms = max(min(elapsed_ms, @ms_left_in_step), 0.0)
-  @ms_left_in_step = if is_drawn {
-    longest_step_ms
-  } else {
-    @ms_left_in_step - max(elapsed_ms, 0.0)
-  }
 
   if @status == :tripped {
     @ms_since_trip += ms

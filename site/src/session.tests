@@ -1,3 +1,5 @@
+import ./frame_clock { FrameClock }
+
 fn pass(edit session: Session, ms: Int, step: Int = 10) {
   for _ in 0..ms / step { session.advance(F64(step)) }
 }
@@ -8,6 +10,20 @@ fn tap(edit session: Session) {
 }
 
 fn ticks_played(session: Session) -> Int { session.run.beat * ticks_per_beat + session.run.phase }
+
+// A session that's given its time by a clock, as the page's is, so that it can stall.
+data Timed { session: Session, clock: FrameClock = FrameClock() }
+
+fn Timed.advance(edit self, elapsed_ms: F64, is_drawn: Bool = true) {
+  time = @clock.played_until + elapsed_ms
+  if is_drawn { _ = @clock.note_frame(time) }
+  ms = @clock.play_until(time, is_drawn)
+  @session.advance(ms, is_drawn: is_drawn)
+}
+
+fn Timed.press(edit self) {
+  @session.press(is_in_stall: @clock.is_stalled_at(@clock.played_until))
+}
 
 test "the ropes wait for the first press" {
   var session = Session(1)
@@ -38,26 +54,27 @@ test "the second rope comes at 1,738 ms, at any frame rate" {
 }
 
 test "a stall doesn't bring a rope round unseen" {
-  var session = Session(1)
-  tap(edit session)
-  session.advance(60_000.0)
-  expect session.status == :jumping and session.run.beat == 0
+  var timed = Timed { session: Session(1) }
+  tap(edit timed.session)
+  timed.advance(60_000.0)
+  expect timed.session.status == :jumping and timed.session.run.beat == 0
 }
 
 test "presses during a stall share one step, even at the fastest tempo" {
   // 100 ms is 71 ticks at first, and 384 in the end.
   (jumps, ticks_in_a_step) = each((0, 71), (120, 384))
-  var session = Session(1)
-  for _ in 0..jumps { jump_to_mark(edit session.run) }
+  var timed = Timed { session: Session(1) }
+  for _ in 0..jumps { jump_to_mark(edit timed.session.run) }
   for _ in 0..2 {
-    seen = ticks_played(session)
+    seen = ticks_played(timed.session)
     for _ in 0..30 {
-      tap(edit session)
-      session.advance(70.0, is_drawn: false)
+      timed.press()
+      timed.session.release()
+      timed.advance(70.0, is_drawn: false)
     }
 
-    session.advance(70.0)
-    expect ticks_played(session) - seen - ticks_in_a_step is 0..=1
+    timed.advance(70.0)
+    expect ticks_played(timed.session) - seen - ticks_in_a_step is 0..=1
   }
 }
 
@@ -196,9 +213,10 @@ test "at any tempo, a stall pauses just if it covers both the cue and the rope" 
   (made, parts) = (each(1, 10, 87, 88, 100, 114, 130), each(1, 2, 7))
   for early in [-2.0, 0.05, 3.0, 12.0, 25.0, 60.0] {
     for gap in [16.0, 75.0, 100.0, 5000.0] {
-      var session = before_cue(made, early)
-      for part in 1..=parts { session.advance(gap / F64(parts), is_drawn: part == parts) }
+      var timed = Timed { session: before_cue(made, early) }
+      for part in 1..=parts { timed.advance(gap / F64(parts), is_drawn: part == parts) }
 
+      session = timed.session
       if min(gap, 100.0) < early + 0.27 * session.beat_ms() {
         expect session.status == :jumping
       } else if early < 0.0 {
@@ -227,22 +245,22 @@ type StallTime = Int where 0 <= it <= 150
 type Move = press | release | tap | pause | frame(ms: FrameTime) | stall(ms: StallTime)
 
 // A run, and what its player has been promised: whether the ropes are to wait for their spring.
-data Watched { session: Session, is_owed_wait: Bool = false, ms_since_frame: Int = 0 }
+data Watched { timed: Timed, is_owed_wait: Bool = false, ms_since_frame: Int = 0 }
 
-fn Watched.is_standing(self) -> Bool { @session.run.jumper.motion == :standing }
+fn Watched.is_standing(self) -> Bool { @timed.session.run.jumper.motion == :standing }
 
 fn Watched.should_wait(self) -> Bool {
-  @is_owed_wait and @is_standing() and @session.run.phase == tempo.cue
+  @is_owed_wait and @is_standing() and @timed.session.run.phase == tempo.cue
 }
 
 fn Watched.press(edit self) {
   was_standing = @is_standing()
-  were_ropes_stopped = @session.status == :paused or @ms_since_frame > 100
-  is_pause_unseen = @session.red_ring == :overdue
-  @session.press()
+  were_ropes_stopped = @timed.session.status == :paused or @ms_since_frame > 100
+  is_pause_unseen = @timed.session.red_ring == :overdue
+  @timed.press()
   if not was_standing { return }
   expect @is_standing()
-    == (is_pause_unseen or (were_ropes_stopped and @session.run.phase < tempo.cue))
+    == (is_pause_unseen or (were_ropes_stopped and @timed.session.run.phase < tempo.cue))
   @is_owed_wait = @is_standing()
 }
 
@@ -250,31 +268,31 @@ fn Watched.press(edit self) {
 fn Watched.pass(edit self, ms: Int) {
   @ms_since_frame += ms
   for _ in 0..ms * 4 {
-    (before, should_wait) = (ticks_played(@session), @should_wait())
-    was_airborne = @session.run.jumper.is_airborne()
-    @session.advance(0.25, is_drawn: false)
-    if should_wait { expect ticks_played(@session) == before }
-    if was_airborne and @session.run.jumper.motion == :springing { @is_owed_wait = false }
+    (before, should_wait) = (ticks_played(@timed.session), @should_wait())
+    was_airborne = @timed.session.run.jumper.is_airborne()
+    @timed.advance(0.25, is_drawn: false)
+    if should_wait { expect ticks_played(@timed.session) == before }
+    if was_airborne and @timed.session.run.jumper.motion == :springing { @is_owed_wait = false }
   }
 }
 
 fn Watched.frame(edit self, ms: Int) {
-  (before, should_turn) = (ticks_played(@session), @ms_since_frame + 2 <= 100)
+  (before, should_turn) = (ticks_played(@timed.session), @ms_since_frame + 2 <= 100)
   @pass(ms)
-  @session.advance(0.0)
+  @timed.advance(0.0)
   @ms_since_frame = 0
-  if should_turn and @session.status == :jumping and not @should_wait() {
-    expect ticks_played(@session) > before
+  if should_turn and @timed.session.status == :jumping and not @should_wait() {
+    expect ticks_played(@timed.session) > before
   }
 }
 
 fn Watched.make(edit self, move: Move) {
   if move is :press | :tap { @press() }
-  if move is :release | :tap { @session.release() }
+  if move is :release | :tap { @timed.session.release() }
   if move is :frame(ms) { @frame(ms) }
   if move is :stall(ms) { @pass(ms) }
   if move is :pause {
-    @session.pause()
+    @timed.session.pause()
     @is_owed_wait = true
   }
 }
@@ -283,9 +301,9 @@ test "stopped ropes take no early spring, and then wait at the cue, as they do a
   moves: List<Move>,
 ) {
   for (made, early) in [(1, 109.0), (30, 200.0), (60, 0.0), (120, 36.0)] {
-    var watched = Watched { session: before_cue(made, early) }
+    var watched = Watched { timed: Timed { session: before_cue(made, early) } }
     for move in moves + List.filled(40, Move.frame(50)) {
-      if watched.session.status != :tripped { watched.make(move) }
+      if watched.timed.session.status != :tripped { watched.make(move) }
     }
   }
 }
