@@ -48,7 +48,7 @@ view Hint() {
 
   <p class="hint">
     match @status {
-      :waiting => "Aim at the dashed mark. Press to spring, and let go to come down."
+      :not_begun => "Aim at the dashed mark. Press to spring, and let go to come down."
       :paused => "Paused. Press to carry on."
       :jumping if @is_waiting_at_cue => "Spring when you're ready."
       :jumping if @is_learning and @is_airborne => "Let go to come down."

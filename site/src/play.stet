@@ -92,10 +92,10 @@ fn lay_out(take fresh: Session) {
 }
 
 // Presses call this too, so that they count from when they happened and not from the next frame.
-fn play_until(time: F64, is_drawn: Bool = true) {
+fn play_until(time: F64, is_drawn: Bool = true, stops_at_cue: Bool = false) {
   (heard, was_over) = (Heard(@current.run), @current.run.is_over)
   ms = @clock.play_until(time, is_drawn)
-  @current.advance(ms, is_drawn: is_drawn)
+  @current.advance(ms, is_drawn: is_drawn, stops_at_cue: stops_at_cue)
   if @is_demo { return }
   if @current.run.is_over and not was_over { keep_run() }
   for sound in tune.sounds_since(heard, @current.run) { speaker.play(sound) }
@@ -158,8 +158,7 @@ pub fn pause() {
 // The cue may have come since the latest frame. The ropes go on that far, and no further.
 pub fn pause_at(time: F64) {
   if not @is_demo and @current.is_short_of_cue() {
-    @current.wait_for_spring()
-    play_until(time, is_drawn: false)
+    play_until(time, is_drawn: false, stops_at_cue: true)
   }
 
   pause()

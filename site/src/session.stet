@@ -10,22 +10,40 @@ import ./rules/tempo { ticks_per_beat }
 // An aim this near the mark is drawn to its middle.
 const pull_of_mark = units(mark_radius) * 1.4
 
-// From this phase on, the press that ends a pause in the air takes hold, as any other press does.
+// A tap from phase 576 on clears the rope that's coming, and this is that, rounded up. From here
+// on, someone in the air is taken to be jumping that rope, and earlier to be coming down from the
+// last.
 const first_phase_to_hold_on = 600
 
 // After a trip, this long without a press means that the player has stopped jumping.
 const lull_ms = 1500.0
 
-pub type Status = waiting | jumping | paused | tripped
+pub type Status = not_begun | jumping | paused | tripped
 
 // The red ring is due from when a jumper stands at the cue until they spring or a frame is drawn.
 // It's overdue if the rope has come first.
 type RedRing = not_due | due | overdue
 
+// Where a press finds the jumper.
+type Footing = before_cue | on_cue | over_rope | past_rope
+
+type PressEffect = spring | hold_on | wait_at_cue | only_resume
+
+// Each of these also ends any pause.
+table effect_of_press(footing: Footing, is_paused: Bool, is_in_stall: Bool) -> PressEffect {
+  // While the ropes are stopped, nobody can tell that they're early.
+  :before_cue              | true | _    => :wait_at_cue
+  :before_cue              | _    | true => :wait_at_cue
+  :before_cue or :on_cue   | _    | _    => :spring
+  // Holding on would spring them again as they land, long before the cue.
+  :past_rope               | true | _    => :only_resume
+  :past_rope or :over_rope | _    | _    => :hold_on
+}
+
 pub type Session {
   pub readonly land: Landscape,
   pub readonly run: Game,
-  pub readonly status: Status = :waiting,
+  pub readonly status: Status = :not_begun,
   // Where the jumper last stood.
   pub readonly foothold: Spot,
   pub readonly ms_since_trip: F64 = 0.0,
@@ -37,8 +55,9 @@ pub type Session {
   kept_aim: Spot? = none,
   spare_ms: F64 = 0.0,
   red_ring: RedRing = :not_due,
-  // From a pause, or a press that a stall made early, until the next spring, the ropes stop at any
-  // cue that finds the jumper standing.
+  // While this is set, the ropes stop at any cue that finds the jumper standing. A pause sets it,
+  // and so does a press that stopped ropes made early. Only a spring clears it, by a press or a
+  // rebound.
   waits_for_spring: Bool = false,
 }
   // The page ends a run by its status, so nothing but a rope may set that.
@@ -82,7 +101,13 @@ pub fn Session.is_waiting_at_cue(self) -> Bool {
   @waits_for_spring and @run.jumper.motion == :standing and @run.phase == tempo.cue
 }
 
-pub fn Session.wait_for_spring(edit self) { @waits_for_spring = true }
+fn Session.footing(self) -> Footing {
+  if @run.jumper.motion == :standing {
+    if @run.phase < tempo.cue { :before_cue } else { :on_cue }
+  } else {
+    if @run.phase < first_phase_to_hold_on { :past_rope } else { :over_rope }
+  }
+}
 
 spec fn is_owed_ring(play: Session) -> Bool {
   not play.run.is_over
@@ -90,12 +115,11 @@ spec fn is_owed_ring(play: Session) -> Bool {
     and (play.run.phase < tempo.cue or play.red_ring != :not_due)
 }
 
-spec fn is_owed_wait(play: Session) -> Bool {
-  play.waits_for_spring
-    and not play.run.is_over
-    and play.run.jumper.motion == :standing
-    and play.run.phase <= tempo.cue
+spec fn stands_by_cue(play: Session) -> Bool {
+  not play.run.is_over and play.run.jumper.motion == :standing and play.run.phase <= tempo.cue
 }
+
+spec fn is_owed_wait(play: Session) -> Bool { play.waits_for_spring and stands_by_cue(play) }
 
 // The button works the jumper's legs, and nothing else.
 spec fn is_only_button_changed(before: Game, after: Game) -> Bool {
@@ -138,14 +162,14 @@ pub fn Session.press(edit self, is_in_stall: Bool = false) {
   // A press that's too late for the rope mustn't end a stall's pause before that has been seen.
   if @status == :tripped or @red_ring == :overdue { return }
 
-  were_ropes_stopped = @status == :paused or is_in_stall
-  if were_ropes_stopped and @is_short_of_cue() {
-    @waits_for_spring = true
-  } else if @run.jumper.motion == :standing {
-    @run.press()
-    @waits_for_spring = false
-  } else if @status != :paused or @run.phase >= first_phase_to_hold_on {
-    @run.press()
+  match effect_of_press(@footing(), @status == :paused, is_in_stall) {
+    :spring => {
+      @run.press()
+      @waits_for_spring = false
+    }
+    :hold_on => @run.press()
+    :wait_at_cue => @waits_for_spring = true
+    :only_resume => {}
   }
 
   @status = :jumping
@@ -179,7 +203,7 @@ pub fn Session.put_off_lull(edit self) {
 
 // Plays as much time as frame_clock.stet allows. A press between two frames moves the game on
 // without its being drawn.
-pub fn Session.advance(edit self, ms: F64, is_drawn: Bool = true) {
+pub fn Session.advance(edit self, ms: F64, is_drawn: Bool = true, stops_at_cue: Bool = false) {
   claim if old @status != :jumping { identical(@run, old @run) and @status == old @status }
   claim game.keeps_strokes(old @run, @run)
 
@@ -200,7 +224,12 @@ pub fn Session.advance(edit self, ms: F64, is_drawn: Bool = true) {
   // Ropes that are waiting for a spring go no further than the cue, however much time passes.
   claim if is_owed_wait(old self) { is_owed_wait(self) and @run.beat == old @run.beat }
 
-  // Their wait lasts through a jump that was paused, unless the jumper is holding on to rebound.
+  // Nor do ropes that are only to go as far as the cue.
+  claim if stops_at_cue and stands_by_cue(old self) {
+    stands_by_cue(self) and @run.beat == old @run.beat
+  }
+
+  // A wait lasts through a jump that was paused, unless the jumper is holding on to rebound.
   claim if old @waits_for_spring and not old @run.jumper.is_held { @waits_for_spring }
 
   if @status == :tripped {
@@ -212,9 +241,12 @@ pub fn Session.advance(edit self, ms: F64, is_drawn: Bool = true) {
   while @spare_ms >= @tick_ms() and @status == :jumping {
     invariant if is_owed_ring(old self) { is_owed_ring(self) and @run.beat == old @run.beat }
     invariant if is_owed_wait(old self) { is_owed_wait(self) and @run.beat == old @run.beat }
+    invariant if stops_at_cue and stands_by_cue(old self) {
+      stands_by_cue(self) and @run.beat == old @run.beat
+    }
 
     @spare_ms -= @tick_ms()
-    if @is_waiting_at_cue() {
+    if @is_waiting_at_cue() or (stops_at_cue and @run.phase == tempo.cue) {
       @spare_ms = 0.0
     } else if @would_catch_unwarned() {
       @pause_at_cue()
@@ -251,11 +283,10 @@ fn Session.tick(edit self) {
 
 // The ropes went on past the cue in case a press came in time. No frame has shown that.
 fn Session.pause_at_cue(edit self) {
-  proved require @would_catch_unwarned()
+  proved require @status == :jumping and @would_catch_unwarned()
 
   @run.turn_back_to_cue()
-  @status = :paused
-  @waits_for_spring = true
+  @pause()
   @red_ring = :overdue
   @spare_ms = 0.0
 }

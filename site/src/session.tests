@@ -103,6 +103,17 @@ test "after a pause in the air, the ropes don't wait for someone who lands after
   expect session.status == :tripped
 }
 
+test "a tap clears the rope that's coming from phase 576 on" {
+  phase = each(575, 576, first_phase_to_hold_on)
+  var run = Session(1).run
+  jump_to_mark(edit run)
+  while run.phase < phase { run.tick(run.mark) }
+  run.press()
+  run.release()
+  while run.beat == 1 { run.tick(run.mark) }
+  expect run.is_over == (phase < 576)
+}
+
 test "letting go during a pause doesn't drop a floating jumper" {
   var session = Session(1)
   session.press()

@@ -42,7 +42,7 @@ pub fn Stage.advance(edit self, play: Session, screen: Point, ms: F64) {
   @follow(play, screen, ms)
   @pair.keep_up(play.run, ms)
   @spray.advance(ms)
-  if play.status is :waiting | :jumping { @spray.drip(@pair, play.run, ms) }
+  if play.status is :not_begun | :jumping { @spray.drip(@pair, play.run, ms) }
   if play.run.strokes.size > @strokes_seen {
     @spray.splash(Point.from_spot(play.run.strokes[@strokes_seen].spot), play.beat_ms() / 1400.0)
     @strokes_seen += 1
