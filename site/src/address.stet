@@ -1,7 +1,10 @@
-// Which screen the address asks for. That's in its fragment, which no server sees or limits.
+// All that reads or writes the address. Its query names a landscape, and its fragment, which no
+// server sees or limits, says which screen to show.
 import browser
 import router
 import ./album/painting { Painting }
+import ./land/landscape { Seed }
+import ./play
 
 const link_prefix = "painting="
 
@@ -18,6 +21,23 @@ fn screen_at(fragment: Str, names_landscape: Bool) -> Screen {
 
   // The damage is in the link's prefix.
   :link("")
+}
+
+pub fn named_seed() -> Seed? { Seed.of(try router.query("landscape")?.to_int()) }
+
+fn run_address(seed: Seed) -> Href { "?landscape={seed}" }
+
+// Back returns to the painting that was being looked at, which may not have been kept.
+pub fn open_run(seed: Seed) {
+  if @is_at_game { router.replace(run_address(seed)) } else { router.push(run_address(seed)) }
+}
+
+// Back may lead to an address that was left during an earlier run.
+task name_landscape {
+  run while @is_at_game and not play.is_demo
+  restart on router.url
+
+  router.replace(run_address(play.current.land.seed))
 }
 
 pub fn open_album() { router.push("#album") }

@@ -7,6 +7,7 @@ import ./album/shelf
 import ./chords
 import ./finale { Finale }
 import ./hud { Hud }
+import ./keeping
 import ./play
 import ./speaker
 import ./viewing { FromAlbum, FromLink }
@@ -21,7 +22,7 @@ claim never uses Storage.set except [
   shelf.add,
   shelf.keep_spare,
   shelf.remove,
-  play.note_length,
+  keeping.note_length,
   speaker.toggle,
 ]
 
@@ -30,7 +31,7 @@ fn key_down(event: KeyEvent) {
   match event.key {
     " " if play.is_demo => {
       event.prevent_default()
-      play.begin(play.requested_seed())
+      play.step_in()
     }
     // Once the ending's buttons are up, Space presses them, unless it's still down from before.
     " " if event.repeat => event.prevent_default()

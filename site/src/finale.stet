@@ -3,6 +3,7 @@ import browser
 import ./album/shelf
 import ./area { Area }
 import ./gallery { Gallery, is_deliberate }
+import ./keeping
 import ./play
 
 fn keep_printed(canvas: HTMLCanvasElement) {
@@ -18,7 +19,7 @@ pub view Finale(frame: Area) {
     }
     view notes() {
       <p class="best">
-        "Your longest run: {play.longest_run.value.with_noun("stroke", "strokes")}"
+        "Your longest run: {keeping.longest_run.value.with_noun("stroke", "strokes")}"
       </p>
       <WhetherKept/>
     }
@@ -44,11 +45,11 @@ view WhetherKept() {
   task follow_album {
     restart on shelf.revision
 
-    @is_removed = not shelf.is_stored(play.kept_as else return)
+    @is_removed = not shelf.is_stored(keeping.kept_as else return)
   }
 
-  <p class="kept" class.refused={play.kept_as is none}>
-    if play.kept_as is none {
+  <p class="kept" class.refused={keeping.kept_as is none}>
+    if keeping.kept_as is none {
       "Couldn't keep this painting"
     } else if @is_removed {
       "Removed from your album"

@@ -1,13 +1,11 @@
 // The page's state, and the loop that moves it on.
 import browser
 import page
-import router
-import storage
 import ./address
 import ./album/painting { Painting }
-import ./album/shelf
 import ./area { Area }
 import ./frame_clock { FrameClock }
+import ./keeping
 import ./land/landscape { Seed, last_seed }
 import ./point { Point }
 import ./scene/camera
@@ -43,11 +41,6 @@ pub var is_press_left_over = false
 
 pub live painted = Painting(@current.land, @current.run.strokes)
 
-// The run's id in the album, once the rope has caught, unless the browser refused it.
-pub var kept_as: Text? = none
-
-pub live longest_run = storage.slot("longest-run", 0, shows_notice: false)
-
 // Where the mouse is on the screen. The paper moves beneath it, so it aims afresh in each frame.
 var mouse: Point? = none
 
@@ -63,19 +56,14 @@ var begun_at = 0.0
 
 pub fn random_seed() -> Seed { 1 + Random.below(last_seed) }
 
-pub fn requested_seed() -> Seed {
-  Seed.of(router.query("landscape")?.to_int() else 0) else random_seed()
-}
+pub fn step_in() { begin(address.named_seed() else random_seed()) }
 
 pub fn begin(seed: Seed) {
   speaker.wake()
   @is_demo = false
   @begun_at = @clock.played_until
   @screen = window_size()
-
-  // Back returns to the painting that was being looked at, which may not have been kept.
-  to: Href = "?landscape={seed}"
-  if address.is_at_game { router.replace(to) } else { router.push(to) }
+  address.open_run(seed)
   lay_out(Session(seed))
 }
 
@@ -85,7 +73,6 @@ fn lay_out(take fresh: Session) {
   @scenery = Stage(@current, @screen)
   @paper.clear()
   @frame = none
-  @kept_as = none
   @buttons_shown_at = none
   @mouse = none
   @is_space_aiming = false
@@ -97,16 +84,9 @@ fn play_until(time: F64, is_drawn: Bool = true, stops_at_cue: Bool = false) {
   ms = @clock.play_until(time, is_drawn)
   @current.advance(ms, is_drawn: is_drawn, stops_at_cue: stops_at_cue)
   if @is_demo { return }
-  if @current.run.is_over and not was_over { keep_run() }
+  if @current.run.is_over and not was_over { keeping.keep_run(@painted) }
   for sound in tune.sounds_since(heard, @current.run) { speaker.play(sound) }
 }
-
-fn keep_run() {
-  @kept_as = shelf.keep(@painted)
-  note_length(@current.run.strokes.size)
-}
-
-fn note_length(count: Int) { @longest_run.change(it => it = max(it, count)) }
 
 pub fn point(event: PointerEvent) {
   if @is_demo or @is_space_aiming { return }
@@ -162,14 +142,6 @@ pub fn pause_at(time: F64) {
   }
 
   pause()
-}
-
-// Back may lead to an address that was left during an earlier run.
-task name_landscape {
-  run while address.is_at_game and not @is_demo
-  restart on router.url
-
-  router.replace("?landscape={@current.land.seed}")
 }
 
 // Back counts as leaving, even if it leads to the same screen or the very same address.

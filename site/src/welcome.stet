@@ -24,7 +24,5 @@ pub view Welcome() {
 }
 
 pub view StepIn(has_focus: Bool = true) {
-  <button class="primary" autofocus={has_focus} on.click={play.begin(play.requested_seed())}>
-    "Step in"
-  </button>
+  <button class="primary" autofocus={has_focus} on.click={play.step_in()}>"Step in"</button>
 }
