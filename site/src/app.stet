@@ -8,6 +8,7 @@ import ./chords
 import ./finale { Finale }
 import ./hud { Hud }
 import ./keeping
+import ./leftover_presses
 import ./play
 import ./speaker
 import ./viewing { FromAlbum, FromLink }
@@ -33,13 +34,7 @@ fn key_down(event: KeyEvent) {
       event.prevent_default()
       play.step_in()
     }
-    // Once the ending's buttons are up, Space presses them, unless it's still down from before.
-    " " if event.repeat => event.prevent_default()
-    " " if play.is_before_buttons(event.time_stamp) => {
-      event.prevent_default()
-      play.notice_press(event.time_stamp)
-      play.press(:space, event.time_stamp)
-    }
+    " " => if leftover_presses.take_space(event) { play.press(:space, event.time_stamp) }
     "Escape" => play.pause_at(event.time_stamp)
     else => {}
   }
@@ -63,20 +58,13 @@ fn pointer_move(event: PointerEvent) {
   play.point(event)
 }
 
-// With an `on.pointermove`, the element would capture the pointer from everything in it.
-fn notice_chords(element: HTMLElement) {
-  element.on_pointermove(move => {
-    if chords.change_in(move) == :pressed { play.notice_press(move.time_stamp) }
-  })
-}
-
 view Page() {
   <main
     class="light"
     on.keydown={key_down(event)}
     on.keyup={if event.key == " " { play.release(:space, event.time_stamp) }}
-    on.pointerdown={play.notice_press(event.time_stamp)}
-    on.mount={notice_chords(element)}
+    on.pointerdown={leftover_presses.notice_press(event.time_stamp)}
+    on.mount={leftover_presses.notice_chords(element)}
   >
     <canvas
       class="stage"

@@ -2,8 +2,9 @@
 import browser
 import ./album/shelf
 import ./area { Area }
-import ./gallery { Gallery, is_deliberate }
+import ./gallery { Gallery }
 import ./keeping
+import ./leftover_presses
 import ./play
 
 fn keep_printed(canvas: HTMLCanvasElement) {
@@ -13,7 +14,12 @@ fn keep_printed(canvas: HTMLCanvasElement) {
 
 // This is laid out unseen while the view rises, so that the camera can end exactly where it hangs.
 pub view Finale(frame: Area) {
-  <Gallery made={play.painted} frame={frame} is_hung={play.is_hung} has_buttons={play.has_buttons}>
+  <Gallery
+    made={play.painted}
+    frame={frame}
+    is_hung={play.is_hung}
+    has_buttons={leftover_presses.has_buttons}
+  >
     view picture() {
       <canvas id="painting" on.mount={keep_printed(element)}></canvas>
     }
@@ -26,14 +32,12 @@ pub view Finale(frame: Area) {
     view first_buttons() {
       <button
         class="primary"
-        autofocus={play.has_buttons}
-        on.click={if is_deliberate(event) { play.begin(play.current.land.seed) }}
+        autofocus={leftover_presses.has_buttons}
+        on.click={play.begin(play.current.land.seed)}
       >
         "Jump again"
       </button>
-      <button on.click={if is_deliberate(event) { play.begin(play.random_seed()) }}>
-        "New landscape"
-      </button>
+      <button on.click={play.begin(play.random_seed())}>"New landscape"</button>
     }
     view last_buttons() {}
   </Gallery>

@@ -7,7 +7,7 @@ import ./address
 import ./album/painting { Painting }
 import ./area { Area }
 import ./land/landscape { Landscape }
-import ./play
+import ./leftover_presses
 import ./scene/replay
 import ./tally
 
@@ -20,12 +20,6 @@ fn download_picture(title: Str) {
   }
 
   Files.download(File([picture], name, type: "image/png"))
-}
-
-// A finger clicks whatever it's lifted from, even a button that appeared beneath it. A key's click
-// has no count, and app.stet keeps an early Space from making one.
-pub fn is_deliberate(click: PointerEvent) -> Bool {
-  click.click_count == 0 or not play.is_press_left_over
 }
 
 // `picture` is a canvas whose id is "painting", and `frame` is none until that has been printed.
@@ -85,27 +79,16 @@ pub view Gallery(
         <p class="craft">{tally.craft(made.strokes)}</p>
         notes()
       </div>
-      <div class="row" class.waiting={not has_buttons}>
+      <div class="row" class.waiting={not has_buttons} on.mount={leftover_presses.guard(element)}>
         first_buttons()
-        <button
-          disabled={frame is none}
-          on.click={if is_deliberate(event) { await download_picture(@title) }}
-        >
+        <button disabled={frame is none} on.click={await download_picture(@title)}>
           "Save picture"
         </button>
-        <button on.click={if is_deliberate(event) { await copy_link() }}>
-          "Copy link"
-        </button>
-        <button
-          class="watch"
-          disabled={frame is none}
-          on.click={if is_deliberate(event) { @is_watching = not @is_watching }}
-        >
+        <button on.click={await copy_link()}>"Copy link"</button>
+        <button class="watch" disabled={frame is none} on.click={@is_watching = not @is_watching}>
           if @is_watching { "Stop" } else { "Watch it painted" }
         </button>
-        <button on.click={if is_deliberate(event) { address.open_album() }}>
-          "Album"
-        </button>
+        <button on.click={address.open_album()}>"Album"</button>
         last_buttons()
       </div>
     </footer>

@@ -7,6 +7,7 @@ import ./area { Area }
 import ./frame_clock { FrameClock }
 import ./keeping
 import ./land/landscape { Seed, last_seed }
+import ./leftover_presses
 import ./point { Point }
 import ./scene/camera
 import ./scene/drawing { Pen }
@@ -31,13 +32,6 @@ var paper = Sheet()
 // The part of the paper that's kept, once the jumper has fallen.
 pub var frame: Area? = none
 pub live is_hung = ending.rise(@current) == 1.0
-
-// When the ending's buttons appeared, on the frames' clock.
-var buttons_shown_at: F64? = none
-pub live has_buttons = @buttons_shown_at is not none
-
-// Whether the latest press began before then.
-pub var is_press_left_over = false
 
 pub live painted = Painting(@current.land, @current.run.strokes)
 
@@ -73,13 +67,13 @@ fn lay_out(take fresh: Session) {
   @scenery = Stage(@current, @screen)
   @paper.clear()
   @frame = none
-  @buttons_shown_at = none
+  leftover_presses.reset()
   @mouse = none
   @is_space_aiming = false
 }
 
 // Presses call this too, so that they count from when they happened and not from the next frame.
-fn play_until(time: F64, is_drawn: Bool = true, stops_at_cue: Bool = false) {
+pub fn play_until(time: F64, is_drawn: Bool = true, stops_at_cue: Bool = false) {
   (heard, was_over) = (Heard(@current.run), @current.run.is_over)
   ms = @clock.play_until(time, is_drawn)
   @current.advance(ms, is_drawn: is_drawn, stops_at_cue: stops_at_cue)
@@ -94,20 +88,6 @@ pub fn point(event: PointerEvent) {
   pixel = Point(event.x, event.y)
   @mouse = if event.touch { none } else { pixel }
   @current.point_at(@scenery.eye.place_at(pixel))
-}
-
-pub fn is_before_buttons(time: F64) -> Bool {
-  shown_at = @buttons_shown_at else return true
-  time < shown_at
-}
-
-// The ending's buttons wait for every press, even one that isn't on the stage.
-pub fn notice_press(time: F64) {
-  @is_press_left_over = false
-  if @is_demo or not address.is_at_game { return }
-  play_until(time, is_drawn: false)
-  @current.put_off_lull()
-  @is_press_left_over = is_before_buttons(time)
 }
 
 pub fn press(control: Control, time: F64) {
@@ -174,10 +154,8 @@ pub fn animate(canvas: HTMLCanvasElement) {
     @screen = Point(F64(max(canvas.client_width, 1)), F64(max(canvas.client_height, 1)))
     if @mouse is some(pixel) { @current.point_at(@scenery.eye.place_at(pixel)) }
     if @is_demo { demonstrate_until(now) } else { play_until(now) }
-    if @is_hung {
-      if @current.has_had_lull() and not @has_buttons { @buttons_shown_at = now }
-      continue
-    }
+    leftover_presses.notice_frame(now)
+    if @is_hung { continue }
 
     advance_scene(ms)
     fit_to_screen(pen)

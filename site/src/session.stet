@@ -15,9 +15,6 @@ const pull_of_mark = units(mark_radius) * 1.4
 // last.
 const first_phase_to_hold_on = 600
 
-// After a trip, this long without a press means that the player has stopped jumping.
-const lull_ms = 1500.0
-
 pub type Status = not_begun | jumping | paused | tripped
 
 // The red ring is due from when a jumper stands at the cue until they spring or a frame is drawn.
@@ -47,8 +44,6 @@ pub type Session {
   // Where the jumper last stood.
   pub readonly foothold: Spot,
   pub readonly ms_since_trip: F64 = 0.0,
-  // The time since the trip or the latest press after it. Once it's a lull, no press resets it.
-  quiet_ms: F64 = 0.0,
   // While this is none, the jumper aims at the mark, which suits someone with only a keyboard.
   pointed_at: Point? = none,
   // A jump that's paused keeps this aim until it lands.
@@ -195,12 +190,6 @@ pub fn Session.pause(edit self) {
   if @run.jumper.motion != :standing { @kept_aim = @aim() }
 }
 
-pub fn Session.has_had_lull(self) -> Bool { @quiet_ms >= lull_ms }
-
-pub fn Session.put_off_lull(edit self) {
-  if not @has_had_lull() { @quiet_ms = 0.0 }
-}
-
 // Plays as much time as frame_clock.stet allows. A press between two frames moves the game on
 // without its being drawn.
 pub fn Session.advance(edit self, ms: F64, is_drawn: Bool = true, stops_at_cue: Bool = false) {
@@ -232,11 +221,7 @@ pub fn Session.advance(edit self, ms: F64, is_drawn: Bool = true, stops_at_cue: 
   // A wait lasts through a jump that was paused, unless the jumper is holding on to rebound.
   claim if old @waits_for_spring and not old @run.jumper.is_held { @waits_for_spring }
 
-  if @status == :tripped {
-    @ms_since_trip += ms
-    @quiet_ms += ms
-  }
-
+  if @status == :tripped { @ms_since_trip += ms }
   if @status == :jumping { @spare_ms += ms }
   while @spare_ms >= @tick_ms() and @status == :jumping {
     invariant if is_owed_ring(old self) { is_owed_ring(self) and @run.beat == old @run.beat }
