@@ -213,7 +213,9 @@ Nothing is proved about this. It's tested that the first press paints a full mou
 | scene/ | The camera, the people, the canvas and the replay |
 | album/ | A painting's code, and the paintings that are stored |
 | session.stet, frame_clock.stet | The aim and pauses, and how much time is played in a stall |
-| play.stet | The page's state |
+| play.stet, game_loop.stet | The run that's being played, and what begins it and moves it on |
+| controls.stet, leftover_presses.stet | The keys and pointers, and when they may work the ending's buttons |
+| display.stet, keeping.stet | The page's canvas, and what's stored of a run |
 | app.stet, address.stet | Which screen shows |
 | chords.stet | One of the mouse's buttons, while another is down |
 | welcome.stet, hud.stet, finale.stet | The title, the run and its ending |

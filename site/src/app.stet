@@ -4,8 +4,10 @@ import widgets/dialog
 import ./address
 import ./album { Album }
 import ./album/shelf
-import ./chords
+import ./controls
+import ./display
 import ./finale { Finale }
+import ./game_loop
 import ./hud { Hud }
 import ./keeping
 import ./leftover_presses
@@ -29,40 +31,14 @@ claim never uses Storage.set except [
 
 fn key_down(event: KeyEvent) {
   if not address.is_at_game { return }
-  match event.key {
-    " " if play.is_demo => {
-      event.prevent_default()
-      play.step_in()
-    }
-    " " => if leftover_presses.take_space(event) { play.press(:space, event.time_stamp) }
-    "Escape" => play.pause_at(event.time_stamp)
-    else => {}
-  }
-}
-
-fn pointer_down(event: PointerEvent) {
-  if event.button != 0 { return }
-  play.press(:pointer(event.id), event.time_stamp)
-  play.point(event)
-}
-
-fn pointer_move(event: PointerEvent) {
-  if browser.event_of(event.handle)?.as<MouseEvent>() is some(move) {
-    match chords.change_in(move) {
-      :pressed => pointer_down(event)
-      :released if event.button == 0 => play.release(:pointer(event.id), event.time_stamp)
-      else => {}
-    }
-  }
-
-  play.point(event)
+  if play.is_demo { welcome.key_down(event) } else { controls.key_down(event) }
 }
 
 view Page() {
   <main
     class="light"
     on.keydown={key_down(event)}
-    on.keyup={if event.key == " " { play.release(:space, event.time_stamp) }}
+    on.keyup={controls.key_up(event)}
     on.pointerdown={leftover_presses.notice_press(event.time_stamp)}
     on.mount={leftover_presses.notice_chords(element)}
   >
@@ -71,10 +47,10 @@ view Page() {
       hidden={not address.is_at_game}
       role="img"
       aria-label="A jumper between two ropes"
-      on.mount={await play.animate(element)}
-      on.pointerdown={pointer_down(event)}
-      on.pointermove={pointer_move(event)}
-      on.pointerup={play.release(:pointer(event.id), event.time_stamp)}
+      on.mount={await game_loop.animate(element)}
+      on.pointerdown={controls.pointer_down(event)}
+      on.pointermove={controls.pointer_move(event)}
+      on.pointerup={controls.pointer_up(event)}
       on.pointercancel={play.pause()}
       on.contextmenu={event.prevent_default()}
     ></canvas>
@@ -91,7 +67,7 @@ view Page() {
 view Game() {
   if play.is_demo {
     <Welcome/>
-  } else if play.frame is some(frame) {
+  } else if display.frame is some(frame) {
     <Finale frame={frame}/>
   } else {
     <Hud/>

@@ -2,7 +2,6 @@
 // ms, the next cue is at 1,371 ms and the second rope passes at 1,738 ms.
 import test_tabs { BrowserTab, wait }
 import ./helpers { first_mark, jump_well, open_game, open_large, stage, text_of }
-import ./point { Point }
 
 with test_tabs
 

@@ -1,18 +1,15 @@
 // These read the stage back as a game is played, and look for what the rules say is there.
 import math { tau }
 import test_tabs { BrowserTab, TestColor, css, wait }
-import ./area { Area }
+import ./area
 import ./canvas_model { red_at }
 import ./helpers { first_mark, open_game, paint_one_mountain, text_of }
 import ./ink/framing
 import ./ink/strokes
-import ./point { Point, spread, units }
+import ./point { spread, units }
 import ./rules/ropes { Rope }
 import ./rules/spot { Spot }
 import ./rules/tempo { cue }
-import ./scene/camera
-import ./scene/ending
-import ./scene/stage { Stage }
 import ./scene/turners { Turners }
 import ./session { Session }
 

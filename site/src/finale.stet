@@ -2,14 +2,16 @@
 import browser
 import ./album/shelf
 import ./area { Area }
+import ./display
 import ./gallery { Gallery }
+import ./game_loop
 import ./keeping
 import ./leftover_presses
 import ./play
 
 fn keep_printed(canvas: HTMLCanvasElement) {
-  play.print_onto(canvas)
-  canvas.on_contextrestored(_ => play.print_onto(canvas))
+  display.print_onto(canvas)
+  canvas.on_contextrestored(_ => display.print_onto(canvas))
 }
 
 // This is laid out unseen while the view rises, so that the camera can end exactly where it hangs.
@@ -33,11 +35,11 @@ pub view Finale(frame: Area) {
       <button
         class="primary"
         autofocus={leftover_presses.has_buttons}
-        on.click={play.begin(play.current.land.seed)}
+        on.click={game_loop.begin(play.current.land.seed)}
       >
         "Jump again"
       </button>
-      <button on.click={play.begin(play.random_seed())}>"New landscape"</button>
+      <button on.click={game_loop.begin(play.random_seed())}>"New landscape"</button>
     }
     view last_buttons() {}
   </Gallery>

@@ -8,7 +8,7 @@ import ./album/painting { Painting }
 import ./album/shelf
 import ./area { Area }
 import ./gallery { Gallery }
-import ./play
+import ./game_loop
 import ./scene/sheet
 import ./welcome { StepIn }
 
@@ -112,7 +112,7 @@ view Rehung(made: Painting, notes: view(), last_button: view()) {
       <canvas id="painting" on.mount={await keep_printed(element)}></canvas>
     }
     view first_buttons() {
-      <button class="primary" autofocus on.click={play.begin(made.seed)}>
+      <button class="primary" autofocus on.click={game_loop.begin(made.seed)}>
         "Jump this landscape"
       </button>
     }

@@ -1,6 +1,12 @@
 // The title, which stands beside a jumper who is showing how it's done.
 import ./address
-import ./play
+import ./game_loop
+
+pub fn key_down(event: KeyEvent) {
+  if event.key != " " { return }
+  event.prevent_default()
+  game_loop.step_in()
+}
 
 pub view Welcome() {
   <section class="welcome">
@@ -24,5 +30,5 @@ pub view Welcome() {
 }
 
 pub view StepIn(has_focus: Bool = true) {
-  <button class="primary" autofocus={has_focus} on.click={play.step_in()}>"Step in"</button>
+  <button class="primary" autofocus={has_focus} on.click={game_loop.step_in()}>"Step in"</button>
 }
