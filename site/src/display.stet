@@ -74,7 +74,7 @@ pub fn replace_wiped_paper() {
 
 pub fn print_onto(canvas: HTMLCanvasElement) {
   replace_wiped_paper()
-  if @frame is some(frame) { @paper.print_onto(canvas, frame) }
+  @paper.print_onto(canvas)
 }
 
 // A whole number of canvas pixels to each of the page's leaves no seams between the paper's strips.

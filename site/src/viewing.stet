@@ -9,7 +9,7 @@ import ./album/shelf
 import ./area { Area }
 import ./gallery { Gallery }
 import ./game_loop
-import ./scene/sheet
+import ./scene/reprint
 import ./welcome { StepIn }
 
 pub view FromAlbum(id: Str) {
@@ -101,7 +101,7 @@ view Rehung(made: Painting, notes: view(), last_button: view()) {
 
   fn keep_printed(canvas: HTMLCanvasElement) {
     loop {
-      @frame = await sheet.reprint(made, canvas)
+      @frame = await reprint.print_onto(canvas, made)
       _ = await canvas.next_contextrestored()
       @frame = none
     }

@@ -3,7 +3,8 @@ import ./album/painting { Painting }
 import ./helpers {
   Hung, copy_link, link_to, open_game, paint_one_mountain, painting_keys, save_picture, well_jumped,
 }
-import ./ink/repainting { Mounting }
+import ./ink/mounting { Mounting }
+import ./ink/repainting
 import ./ink/strokes
 import ./point { Point }
 

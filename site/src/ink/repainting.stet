@@ -1,14 +1,12 @@
 // Makes a finished painting's ink again. A link may hold any number of strokes, so this only ever
-// has the ink of one.
+// has the ink of one. mounting.stet says how that differs from a run, whose picture this must
+// match.
 import ../album/painting { Painting }
 import ../area { Area }
-import ../point { Point }
 import ./brush { Dab }
 import ./framing
-import ./sealing { Corners }
+import ./mounting { Mounting }
 import ./strokes
-
-pub data Mounting { frame: Area, seal_place: Point }
 
 // `rest` is called each time that a stroke's ink has been made.
 pub fn repaint(made: Painting, lay: fn(Dab), rest: fn()) -> Mounting {
@@ -26,13 +24,11 @@ pub fn repaint(made: Painting, lay: fn(Dab), rest: fn()) -> Mounting {
     rest()
   }
 
-  frame = framing.frame(inked)
-  var corners = Corners(frame)
-  for beat, extent in extents {
-    if not corners.overlap(extent) { continue }
-    corners.weigh(strokes.dabs(land, beat, made.strokes[beat]))
-    rest()
-  }
-
-  Mounting { frame, seal_place: corners.barest() }
+  Mounting.find(inked, (edit corners) => {
+    for beat, extent in extents {
+      if not corners.overlap(extent) { continue }
+      corners.weigh(strokes.dabs(land, beat, made.strokes[beat]))
+      rest()
+    }
+  })
 }

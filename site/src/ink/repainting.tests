@@ -1,5 +1,7 @@
 import ../land/landscape { Landscape }
+import ../point { Point }
 import ../rules/game { Stroke }
+import ./sealing
 
 fn expect_repainted(made: Painting) {
   land = Landscape(made.seed, village: made.village)
@@ -8,8 +10,12 @@ fn expect_repainted(made: Painting) {
   for dab in ink { inked = framing.with_dab(inked, dab) }
 
   frame = framing.frame(inked)
-  mounting = repaint(made, dab => laid.push(dab), () => {})
-  expect laid == ink and mounting == Mounting { frame, seal_place: sealing.place(ink, frame) }
+  repainted = repaint(made, dab => laid.push(dab), () => {})
+  expect laid == ink and repainted == Mounting { frame, seal_place: sealing.place(ink, frame) }
+
+  var in_run = mounting.LaidInk()
+  for dab in ink { in_run.add(dab) }
+  expect in_run.mounting() == repainted
 }
 
 test "a repainting has the ink, the frame and the seal's corner that a run would" (made: Painting) {

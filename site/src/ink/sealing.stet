@@ -10,13 +10,6 @@ pub const seal_size = 160.0
 const margin = 40.0
 const corner_size = Point(1.0, 1.0) * (seal_size + 2.0 * margin)
 
-// The middle of the corner that has least ink. Ties go clockwise from the top left.
-pub fn place(dabs: [Dab], frame: Area) -> Point {
-  var corners = Corners(frame)
-  corners.weigh(dabs)
-  corners.barest()
-}
-
 // A frame's corners, and the ink that has been found in each so far.
 pub type Corners { clockwise: List<Corner> }
 data Corner { middle: Point, ink: F64 = 0.0 }
@@ -39,6 +32,7 @@ pub fn Corners.weigh(edit self, dabs: [Dab]) {
   }
 }
 
+// The middle of the corner that has least ink. Ties go clockwise from the top left.
 pub fn Corners.barest(self) -> Point {
   // Whole numbers keep the sums' own errors from settling a tie.
   barest = @clockwise.min_by(it => it.ink.round().to_int() else panic("ink is always finite"))

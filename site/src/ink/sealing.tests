@@ -10,6 +10,13 @@ const clockwise = [
   Point(120.0, 120.0), Point(880.0, 120.0), Point(880.0, 480.0), Point(120.0, 480.0),
 ]
 
+// The seal's place, found by weighing every dab. Other tests' models use this too.
+pub fn place(dabs: [Dab], frame: Area) -> Point {
+  var corners = Corners(frame)
+  corners.weigh(dabs)
+  corners.barest()
+}
+
 fn square(middle: Point, side: F64, tone: F64, mist: Mist? = none) -> Dab {
   Dab { shapes: [Area.around(middle, Point(side, side)).corners()], tone, mist }
 }

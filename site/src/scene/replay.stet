@@ -5,7 +5,7 @@ import ../album/painting { Painting }
 import ../area { Area }
 import ../ink/soaking { WetInk }
 import ./drawing
-import ./sheet { strokes_per_frame }
+import ./paper { strokes_per_frame }
 
 fn strokes_begun(count: Size, ms: Size) -> Size {
   claim result <= count
@@ -18,16 +18,16 @@ fn strokes_begun(count: Size, ms: Size) -> Size {
 
 pub fn play(made: Painting, frame: Area, canvas: HTMLCanvasElement) {
   (land, pen) = (made.landscape(), drawing.pen_for(canvas))
-  sheet.spread_paper(pen, frame)
+  paper.spread(pen, frame)
   start = await Window.next_frame()
   var wet = WetInk(), last_frame = start
   while wet.strokes_seen < made.strokes.size or not wet.dabs.is_empty() {
     now = await Window.next_frame()
-    if sheet.is_wiped(pen) { return }
+    if paper.is_wiped(pen) { return }
 
     begun = strokes_begun(made.strokes.size, (now - start).to_int() else panic("time is finite"))
     shown = min(begun, wet.strokes_seen + strokes_per_frame)
-    for dab in wet.soak(land, made.strokes[..shown], now - last_frame) { sheet.lay(pen, dab) }
+    for dab in wet.soak(land, made.strokes[..shown], now - last_frame) { paper.lay(pen, dab) }
     last_frame = now
   }
 }

@@ -100,7 +100,7 @@ fn draw_paper(pen: Pen, eye: Camera, paper: Sheet, screen: Point) {
 }
 
 fn Stage.draw_seal(self, pen: Pen, play: Session, paper: Sheet, screen: Point) {
-  corner = paper.seal_place else return
+  corner = paper.mounted?.seal_place else return
   middle = Point.from_spot(play.run.spot).toward(corner, ending.slide(play))
   draw_flat(pen, @eye, paper.seal.canvas, Area.around(middle, Point(seal_size, seal_size)), screen)
 }
