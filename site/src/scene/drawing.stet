@@ -5,12 +5,17 @@ import ../point { Point }
 
 pub type Pen = CanvasRenderingContext2D
 
-pub const paper = "#f8f5ed"
-pub const ink = "#14161b"
-pub const vermilion = "#c7382a"
+const paper_rgb = "248 245 237"
+const ink_rgb = "20 22 27"
+const vermilion_rgb = "199 56 42"
 
-pub fn paper_at(opacity: F64) -> Text { "rgb(248 245 237 / {opacity.to_fixed(3)})" }
-pub fn ink_at(tone: F64) -> Text { "rgb(20 22 27 / {tone.to_fixed(3)})" }
+pub const paper = "rgb({paper_rgb})"
+pub const ink = "rgb({ink_rgb})"
+pub const vermilion = "rgb({vermilion_rgb})"
+pub const pale_vermilion = "rgb({vermilion_rgb} / 0.45)"
+
+pub fn paper_at(opacity: F64) -> Text { "rgb({paper_rgb} / {opacity.to_fixed(3)})" }
+pub fn ink_at(tone: F64) -> Text { "rgb({ink_rgb} / {tone.to_fixed(3)})" }
 
 pub fn pen_for(canvas: HTMLCanvasElement) -> Pen {
   canvas.get_context("2d") else panic("this browser can't draw on a canvas")

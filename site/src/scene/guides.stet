@@ -22,7 +22,7 @@ pub fn draw_underfoot(pen: Pen, eye: Camera, play: Session) {
   )
   pen.set_line_dash([0, 11])
   flight = [play.aim(), play.run.spot].map(spot => eye.project(Point.from_spot(spot)))
-  stroke_path(pen, flight, 3.0, "rgb(199 56 42 / 0.45)")
+  stroke_path(pen, flight, 3.0, drawing.pale_vermilion)
   pen.set_line_dash(List<Int>())
   if not play.run.jumper.is_airborne() { draw_cue(pen, eye, play) }
 }

@@ -3,13 +3,11 @@ import browser
 import ../area { Area }
 import ../ink/framing { whole_paper }
 import ../ink/sealing { seal_size }
-import ../point { Point, ease, mix, spread, units }
-import ../rules/game { mark_radius }
+import ../point { Point, ease, mix, units }
 import ../rules/ropes { Rope }
-import ../rules/tempo { cue }
 import ../session { Session }
 import ./camera { Camera }
-import ./drawing { Pen, fill_oval, fill_shape, ink_at, stroke_path, vermilion }
+import ./drawing { Pen, fill_oval, ink_at, stroke_path }
 import ./ending
 import ./figures
 import ./guides

@@ -1,5 +1,6 @@
 import ../land/landscape { Seed }
 import ../rules/spot { Spot }
+import ../rules/tempo { cue }
 
 const screens = [Point(1280.0, 800.0), Point(360.0, 740.0), Point(800.0, 340.0)]
 
