@@ -142,10 +142,13 @@ main {
 /* The finished painting */
 
 .gallery {
+  /* A painting that isn't 240 pixels wide has to be 150 high, and this has two to spare. */
+  --least-wall-height: 152px;
+
   position: absolute;
   inset: 0;
   display: grid;
-  grid-template: minmax(152px, 1fr) minmax(0, auto) / minmax(0, 1fr);
+  grid-template: minmax(var(--least-wall-height), 1fr) minmax(0, auto) / minmax(0, 1fr);
   gap: 1.75rem;
   padding: clamp(1.25rem, 4vmin, 2.5rem);
   background: var(--floor);
@@ -197,8 +200,11 @@ main {
 .craft, .best, .kept { color: var(--dim) }
 .kept.refused { color: var(--coral) }
 
-@media (max-width: 460px) {
-  .gallery footer .row { flex: 1 1 100%; gap: 0.45rem }
+/* The rest is for smaller windows. No query here sets anything that another one in force does. */
+
+/* A tall phone has narrower buttons, which fill their rows. */
+@media (max-width: 460px) and (height > 600px) {
+  .gallery footer .row { min-width: 100%; gap: 0.45rem }
   .gallery footer button { padding-inline: 0.4rem; font-size: 0.9rem }
 }
 
@@ -222,20 +228,25 @@ main {
   .label { display: grid; min-height: 1.5rem; overflow-y: auto; scrollbar-width: thin }
 }
 
-/* A low, wide window has them beside the painting. */
-@media (min-width: 601px) and (max-height: 500px) {
-  .gallery { grid-template: minmax(0, 1fr) / minmax(0, 1fr) 17rem; font-size: 0.9rem }
-  .label h2 { font-size: 1.15rem }
+/* The lowest windows also have smaller words, with a refusal first so that it needs no scrolling. */
+@media (max-width: 600px) and (max-height: 600px), (min-width: 601px) and (max-height: 500px) {
+  .gallery { font-size: 0.9rem }
   .label .refused { order: -1 }
-}
 
-@media (max-width: 600px) and (max-height: 600px) {
-  .gallery { gap: 14px; padding: 12px 12px 8px; font-size: 0.9rem }
-  .gallery footer { gap: 6px; line-height: 1.25 }
-  .gallery footer .row { gap: 5px }
-  .gallery footer button { height: 30px; min-height: 0; padding: 0 0.3rem; font-size: 0.8rem }
-  .label h2 { margin: 0; font-size: 1rem }
-  .label .refused { order: -1 }
+  /* A wide one has the label and the buttons beside the painting. */
+  @media (min-width: 601px) {
+    .gallery { grid-template: minmax(0, 1fr) / minmax(0, 1fr) 17rem }
+    .label h2 { font-size: 1.15rem }
+  }
+
+  /* A narrow one squeezes them in beneath it. */
+  @media (max-width: 600px) {
+    .gallery { gap: 14px; padding: 12px 12px 8px }
+    .gallery footer { gap: 6px; line-height: 1.25 }
+    .gallery footer .row { gap: 5px }
+    .gallery footer button { height: 30px; min-height: 0; padding: 0 0.3rem; font-size: 0.8rem }
+    .label h2 { margin: 0; font-size: 1rem }
+  }
 }
 
 /* The album */
