@@ -60,10 +60,12 @@ pub fn take_space(space: KeyEvent) -> Bool {
 }
 
 // A finger clicks whatever it's lifted from, even a button that appeared beneath it, so this stops
-// such a click on its way to any of these buttons. A key's click has a `detail` of 0.
-pub fn guard(buttons: HTMLElement) {
-  buttons.on_click(
-    click => if @is_press_left_over and click.detail != 0 { click.stop_propagation() },
-    capture: true,
-  )
+// such a click on its way to any button in the row. One that the ending doesn't have can be marked
+// `unguarded`.
+pub fn guard(row: HTMLElement) {
+  row.on_click(click => {
+    is_by_key = click.detail == 0
+    is_unguarded = click.target?.as<HTMLElement>()?.closest(".unguarded") is not none
+    if @is_press_left_over and not is_by_key and not is_unguarded { click.stop_propagation() }
+  }, capture: true)
 }

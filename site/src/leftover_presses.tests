@@ -1,7 +1,7 @@
 // When the ending's buttons appear, and which presses work them. After one tap, the trip comes at
 // 1,738 ms, and the painting hangs at 5,338 ms.
-import test_tabs { BrowserTab, becomes_true, css, wait }
-import ./helpers { open_game, open_large, paint_one_mountain, text_of }
+import test_tabs { BrowserTab, becomes_true, css, open_tab, wait }
+import ./helpers { link_to, open_game, open_large, paint_one_mountain, text_of, well_jumped }
 import ./point { Point }
 
 with test_tabs
@@ -136,6 +136,19 @@ test "a press that began before the buttons appeared works none of them, and the
     "Album" => expect tab.is_visible("Your album")
     else => expect text_of(tab, ".count") == "0 strokes"
   }
+}
+
+test "a link's own button takes a finger that was pressed in a run, and held through Back" {
+  set_time_limit(2m)
+  tab = open_tab(link_to(well_jumped(7, 1)))
+  tab.set_frame_rate(12)
+  box = tab.bounding_box("Jump this landscape")
+  tab.click("Jump this landscape")
+  wait(400ms)
+  Control.finger.hold(tab, Point(box.x + 20.0, box.y + 10.0))
+  tab.back()
+  Control.finger.let_go(tab)
+  expect text_of(tab, ".count") == "0 strokes"
 }
 
 test "Enter works a button, though the last press was one that's left over" {

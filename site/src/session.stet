@@ -28,7 +28,7 @@ type PressEffect = spring | hold_on | wait_at_cue | only_resume
 
 // Each of these also ends any pause.
 table effect_of_press(footing: Footing, is_paused: Bool, is_in_stall: Bool) -> PressEffect {
-  // While the ropes are stopped, nobody can tell that they're early.
+  // The ropes were stopped, so a spring now would be early through no fault of the player's.
   :before_cue              | true | _    => :wait_at_cue
   :before_cue              | _    | true => :wait_at_cue
   :before_cue or :on_cue   | _    | _    => :spring

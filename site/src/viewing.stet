@@ -23,7 +23,9 @@ pub view FromAlbum(id: Str) {
           if entry.is_from_friend { " · " <span>"From a friend"</span> }
         </p>
       }
-      view last_button() { <button on.click={ask_to_remove(id)}>"Remove"</button> }
+      view last_button() {
+        <button class="unguarded" on.click={ask_to_remove(id)}>"Remove"</button>
+      }
     </Rehung>
   } else {
     <section class="notice dark">
@@ -89,7 +91,7 @@ view FromFriend(made: Painting) {
       }
     }
     view last_button() {
-      <button aria-disabled={@is_in_album} on.click={keep()}>
+      <button class="unguarded" aria-disabled={@is_in_album} on.click={keep()}>
         if @is_in_album { "In your album" } else { "Keep" }
       </button>
     }
@@ -112,7 +114,7 @@ view Rehung(made: Painting, notes: view(), last_button: view()) {
       <canvas id="painting" on.mount={await keep_printed(element)}></canvas>
     }
     view first_buttons() {
-      <button class="primary" autofocus on.click={game_loop.begin(made.seed)}>
+      <button class="primary unguarded" autofocus on.click={game_loop.begin(made.seed)}>
         "Jump this landscape"
       </button>
     }
