@@ -71,7 +71,7 @@ These are proved:
 
 These are only tested:
 - Both ropes and the jumper are drawn where the rules have them, in each frame of a short run. A standing jumper's ring is red in each frame from the cue on.
-- Either rope is seen on the ankles that it catches. No words or buttons cover them, in windows from 320 by 300 up, and the view rises from there without a leap.
+- Either rope is seen on the ankles that it catches, with the jumper in view. No words or buttons cover those feet, in windows from 320 by 300 up, and the view rises from there without a leap.
 
 ### Pauses and stalls
 
@@ -156,7 +156,7 @@ These are proved:
 
 These are only tested:
 - Every run is kept in this browser from the moment that the rope catches, and the ending says whether that worked. Two identical runs are two paintings. The demonstration and unfinished runs aren't kept.
-- Nothing is dropped to make room, and two tabs never lose each other's paintings. Storing spare copies, your longest run or the sound setting leaves the paintings alone.
+- Nothing else takes a painting. None is dropped to make room, two tabs never lose each other's, and storing spare copies, your longest run or the sound setting leaves them alone.
 - A browser that's killed can lose its latest writes, so each painting has a spare copy, which puts it back.
 - The album shows every painting that can be read. The others are counted, and left stored.
 - "Remove" asks first, takes only the painting that's shown, and leaves your longest run alone.
